@@ -1,0 +1,121 @@
+// Measuring and cutting polygons. Their corners go counterclockwise, and their sides don't cross.
+import vectors { Vec2 }
+
+pub type Spot = Vec2<F64>
+pub type Polygon = List<Spot>
+
+fn next_corner(polygon: [Spot], at: Int) -> Spot {
+  polygon[if at + 1 == polygon.size { 0 } else { at + 1 }]
+}
+
+// This is positive to the left of the line from `from` to `to`, and negative to its right.
+fn leftness(spot: Spot, from: Spot, to: Spot) -> F64 { (to - from).cross(spot - from) }
+
+pub fn area(polygon: [Spot]) -> F64 {
+  var twice = 0.0
+  for i, corner in polygon {
+    twice += leftness(next_corner(polygon, i), polygon[0], corner)
+  }
+
+  twice / 2.0
+}
+
+// A spot that's on the outline itself may count either way.
+pub fn contains(polygon: [Spot], spot: Spot) -> Bool {
+  var is_inside = false
+  for i, from in polygon {
+    to = next_corner(polygon, i)
+    is_level = (from.y > spot.y) != (to.y > spot.y)
+    if is_level and (leftness(spot, from, to) > 0.0) == (to.y > from.y) {
+      is_inside = not is_inside
+    }
+  }
+
+  is_inside
+}
+
+pub fn outline_is_within(polygon: [Spot], distance: F64, spot: Spot) -> Bool {
+  for i, from in polygon {
+    side = next_corner(polygon, i) - from
+    share = ((spot - from).dot(side) / side.length_squared()).clamp(0.0, 1.0)
+    if (from + side.scale(share) - spot).length_squared() <= distance * distance { return true }
+  }
+
+  false
+}
+
+// Whether the outline goes through the inside of a convex shape. Touching it isn't enough.
+pub fn outline_crosses(polygon: [Spot], convex: [Spot]) -> Bool {
+  for i, from in polygon {
+    if segment_crosses(from, next_corner(polygon, i), convex) { return true }
+  }
+
+  false
+}
+
+// If they're apart, then the segment's line or one of the shape's sides lies between them.
+fn segment_crosses(from: Spot, to: Spot, convex: [Spot]) -> Bool {
+  for i, corner in convex {
+    next = next_corner(convex, i)
+    if leftness(from, corner, next) <= 0.0 and leftness(to, corner, next) <= 0.0 { return false }
+  }
+
+  convex.any(corner => leftness(corner, from, to) > 0.0)
+    and convex.any(corner => leftness(corner, from, to) < 0.0)
+}
+
+// Returns each separate piece of the polygon that's inside a convex shape.
+pub fn pieces_inside(polygon: [Spot], convex: [Spot]) -> List<Polygon> {
+  var pieces: List<Polygon> = [copy polygon]
+  for i, from in convex {
+    pieces = pieces.flat_map(piece => pieces_left_of(piece, from, next_corner(convex, i)))
+  }
+
+  pieces
+}
+
+fn pieces_left_of(polygon: [Spot], from: Spot, to: Spot) -> List<Polygon> {
+  outside =
+    polygon.find_where(corner => leftness(corner, from, to) <= 0.0) else return [copy polygon]
+
+  link_along(runs_left_of(polygon, from, to, start: outside), to - from)
+}
+
+// Returns the stretches of outline that are left of the line, each from where it crosses the line
+// to where it crosses back. The corner at `start` isn't in any of them.
+fn runs_left_of(polygon: [Spot], from: Spot, to: Spot, start: Int) -> List<List<Spot>> {
+  var runs = List<List<Spot>>(), run = List<Spot>()
+  for count in 0..polygon.size {
+    at = (start + count) % polygon.size
+    (corner, next) = (polygon[at], next_corner(polygon, at))
+    (here, there) = (leftness(corner, from, to), leftness(next, from, to))
+    if (here > 0.0) != (there > 0.0) { run.push(corner.mix(next, here / (here - there))) }
+
+    if there > 0.0 { run.push(next) } else if here > 0.0 { runs.push(replace(edit run, [])) }
+  }
+
+  runs
+}
+
+// Closes the runs into polygons. Along the line, the end of one run and the start of another take
+// turns, so the nth end leads to the nth start. Sorting the two apart keeps that true even where
+// rounding puts a start just before its end.
+fn link_along(runs: [List<Spot>], direction: Spot) -> List<Polygon> {
+  indexes = List.filled_by(runs.size, i => i)
+  by_start = indexes.sorted_by(i => runs[i][0].dot(direction))
+  by_end = indexes.sorted_by(i => runs[i][runs[i].size - 1].dot(direction))
+  var leads_to = Map.of(indexes, n => (by_end[n], by_start[n]))
+
+  var polygons = List<Polygon>()
+  for first in indexes {
+    var polygon = List<Spot>(), at = first
+    while leads_to.swap_remove(at) is some(next) {
+      polygon.extend(runs[at])
+      at = next
+    }
+
+    if not polygon.is_empty() { polygons.push(polygon) }
+  }
+
+  polygons
+}
