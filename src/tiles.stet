@@ -1,6 +1,8 @@
 // Whole rhombuses, and the arcs that are drawn on them.
+import arrays
 import ./halves { Edge, Half, Kind }
 import ./lattice { Direction, Point, step }
+import ./polygon { Spot }
 
 // Two halves that face each other across their base.
 pub type Tile { left: Half, right: Half }
@@ -21,6 +23,8 @@ pub fn Tile.kind(self) -> Kind { @left.kind }
 pub fn Tile.corners(self) -> [Point; 4] {
   [@left.apex, @left.gold_corner(), @right.apex, @left.blue_corner()]
 }
+
+pub fn Tile.shape(self) -> [Spot; 4] { arrays.map(@corners(), corner => corner.place()) }
 
 pub fn Tile.edges(self) -> [Edge; 4] {
   [@left.gold_leg(), @right.gold_leg(), @right.blue_leg(), @left.blue_leg()]

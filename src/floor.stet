@@ -1,0 +1,98 @@
+// The pattern laid in a room at one position, with its tiles cut to the walls.
+//
+// The room is moved and scaled to the pattern, so lengths here are in tile sides.
+import vectors { vec2 }
+import ./halves { Kind }
+import ./pattern { Disc }
+import ./polygon { Polygon, Spot }
+import ./room { Corner, Room }
+import ./tiles { Tile }
+
+// In millimeters. It's no finer and no longer than an outline's measurements can be.
+pub type Side = F64 where 1.0 <= it <= 1e9, "has to be from 1 to 1,000,000,000 millimeters"
+pub type Percent = Int where 0 <= it <= 100, "has to be from 0 to 100"
+
+pub data Job {
+  room: Room,
+  side: Side,
+  sliver_percent: Percent,  // a piece with less than this much of its tile is a sliver
+}
+
+// The spot of the pattern that the room's first corner is put on.
+pub type Position = Spot
+
+pub data Piece { outline: Polygon, is_sliver: Bool }
+
+// A wall that sticks into the room can cut one tile into several pieces.
+pub type Fit = whole | cut(List<Piece>)
+
+pub data LaidTile { tile: Tile, fit: Fit }
+pub data Floor { outline: Polygon, tiles: List<LaidTile> }
+
+pub fn Job.lay(self, position: Position) -> Floor {
+  outline = @outline_at(position)
+  near = pattern.tiles_over(reach_of(outline), disc => touches_room(disc, outline))
+  Floor { outline, tiles: near.filter_map(tile => @fitted(tile, outline)) }
+}
+
+fn Job.outline_at(self, position: Position) -> Polygon {
+  first = @room.corners[0]
+  @room.corners.map(corner => {
+    position + vec2(F64(corner.x - first.x), F64(corner.y - first.y)).scale(1.0 / @side)
+  })
+}
+
+fn reach_of(outline: [Spot]) -> F64 {
+  farthest = outline.max_by(corner => corner.length()) else panic("a room has corners")
+  farthest.length()
+}
+
+fn touches_room(disc: Disc, outline: [Spot]) -> Bool {
+  polygon.contains(outline, disc.center)
+    or polygon.outline_is_within(outline, disc.radius, disc.center)
+}
+
+// Returns none for a tile that's outside the room.
+fn Job.fitted(self, tile: Tile, outline: [Spot]) -> LaidTile? {
+  shape = tile.shape()
+  if not polygon.outline_crosses(outline, shape) {
+    is_inside = polygon.contains(outline, shape[0].mix(shape[2], 0.5))
+    return if is_inside { LaidTile { tile, fit: :whole } } else { none }
+  }
+
+  least_area = polygon.area(shape) * F64(@sliver_percent) / 100.0
+  pieces = polygon.pieces_inside(outline, shape)
+    .map(piece => Piece { outline: piece, is_sliver: polygon.area(piece) < least_area })
+
+  // A wall that grazes a corner can leave nothing, once it's rounded.
+  if pieces.is_empty() { none } else { LaidTile { tile, fit: :cut(pieces) } }
+}
+
+pub fn LaidTile.slivers(self) -> Int {
+  match @fit {
+    :whole => 0
+    :cut(pieces) => pieces.count(piece => piece.is_sliver)
+  }
+}
+
+pub data TileCount { whole: Int, cut: Int }
+pub data Counts { thick: TileCount, thin: TileCount, slivers: Int }
+
+pub fn Counts.whole(self) -> Int { @thick.whole + @thin.whole }
+pub fn Counts.cut(self) -> Int { @thick.cut + @thin.cut }
+
+pub fn Floor.counts(self) -> Counts {
+  // Each tile is counted once, so the setter orders neither too few nor too many.
+  claim result.thick.whole + result.thick.cut + result.thin.whole + result.thin.cut == @tiles.size
+  claim result.thick.whole + result.thick.cut == @tiles.count(laid => laid.tile.kind() == :thick)
+  claim result.thick.whole + result.thin.whole == @tiles.count(laid => laid.fit is :whole)
+
+  Counts { thick: @count(:thick), thin: @count(:thin), slivers: @tiles.sum(laid => laid.slivers()) }
+}
+
+fn Floor.count(self, kind: Kind) -> TileCount {
+  TileCount {
+    whole: @tiles.count(laid => laid.tile.kind() == kind and laid.fit is :whole),
+    cut: @tiles.count(laid => laid.tile.kind() == kind and laid.fit is :cut(_)),
+  }
+}

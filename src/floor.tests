@@ -1,0 +1,70 @@
+import ./samples { Sample }
+
+type TestSide = Int where 100 <= it <= 3000
+
+// Whole numbers put corners and edges of the pattern exactly on the walls, so they come up often.
+fn position_of(x: i16, y: i16) -> Position { vec2(F64(x) / 4.0, F64(y) / 4.0) }
+
+fn LaidTile.outlines(self) -> List<Polygon> {
+  match @fit {
+    :whole => [copy @tile.shape()[..]]
+    :cut(pieces) => pieces.map(piece => piece.outline)
+  }
+}
+
+test "the tiles and pieces add up to the room's area" (
+  sample: Sample,
+  side: TestSide,
+  x: i16,
+  y: i16,
+) {
+  var area = 0.0
+  for laid in sample.job(F64(side)).lay(position_of(x, y)).tiles {
+    for outline in laid.outlines() { area += polygon.area(outline) }
+  }
+
+  expect (area * F64(side * side) / 1e6).is_near(sample.square_meters, 1e-9)
+}
+
+test "a spot in the room is covered once, and one outside isn't" (sample: Sample, x: i16, y: i16) {
+  floor = sample.job(300.0).lay(position_of(x, y))
+  outlines = floor.tiles.flat_map(laid => laid.outlines())
+  for i in -8..30 {
+    for j in -8..30 {
+      spot = floor.outline[0] + vec2(F64(i) * 0.2513 + 0.0171, F64(j) * 0.2371 + 0.0313)
+      expected = if polygon.contains(floor.outline, spot) { 1 } else { 0 }
+      expect outlines.count(outline => polygon.contains(outline, spot)) == expected
+    }
+  }
+}
+
+test "a sliver is a piece with less than the given share of its tile" (percent: Percent) {
+  job = Job { ..Sample.partitioned.job(200.0), sliver_percent: percent }
+  floor = job.lay(vec2(3.3, 7.1))
+  var slivers = 0
+  for laid in floor.tiles {
+    full = if laid.tile.kind() == :thick { 0.9510565163 } else { 0.5877852523 }
+    if laid.fit is :cut(pieces) {
+      slivers += pieces.count(piece => 100.0 * polygon.area(piece.outline) / full < F64(percent))
+    }
+  }
+
+  expect floor.counts().slivers == slivers
+}
+
+test "a thin partition cuts some tiles in two" {
+  floor = Sample.partitioned.job(200.0).lay(vec2(3.3, 7.1))
+  expect floor.tiles.any(laid => laid.outlines().size == 2)
+}
+
+test "a room inside one tile takes one cut tile" {
+  counts = Sample.speck.job(each(500.0, 1e9)).lay(vec2(3.3, 7.1)).counts()
+  expect (counts.whole(), counts.cut(), counts.slivers) == (0, 1, 1)
+}
+
+// Five thick tiles meet at the pattern's middle. Their tips are 1.618 from it.
+test "a square around the middle star holds it whole" {
+  room = Room.read("0 0\n330 0\n330 330\n0 330")
+  counts = Job { room, side: 100.0, sliver_percent: 20 }.lay(vec2(-1.65, -1.65)).counts()
+  expect counts.thick.whole == 5
+}
