@@ -1,0 +1,70 @@
+// Tries seeded positions for the pattern, and keeps the best.
+import parallel
+import random
+import vectors { vec2 }
+import ./floor { Floor, Job, Position }
+
+pub type Tries = Int where it >= 1, "has to be at least 1"
+
+// Positions are spread over a square this many tile sides wide. It's wide enough for the walls to
+// meet different stretches of the pattern, and not just the same tiles moved a little.
+const spread = 200.0
+
+// A seed's positions always come in the same order, so more tries never give a worse floor.
+pub fn positions(seed: Int, tries: Tries) -> List<Position> {
+  claim result.size == tries
+
+  List.filled_by(tries, index => {
+    var rng = random.stream(seed, index)
+    x = rng.float() - 0.5
+    y = rng.float() - 0.5
+    vec2(x, y).scale(spread)
+  })
+}
+
+pub data Score { slivers: Int, cuts: Int }
+
+fn score(job: Job, position: Position) -> Score {
+  counts = job.lay(position).counts()
+  Score { slivers: counts.slivers, cuts: counts.cut() }
+}
+
+fn Score.beats(self, other: Score) -> Bool { (@slivers, @cuts) < (other.slivers, other.cuts) }
+
+// Returns the index of the best score, or of the earliest if several are equal.
+fn winner_of(scores: [Score]) -> Int {
+  require not scores.is_empty()
+
+  claim 0 <= result < scores.size
+  claim every other in scores { not other.beats(scores[result]) }
+  claim every earlier in scores[..result] { scores[result].beats(earlier) }
+
+  var best = 0
+  for index, candidate in scores {
+    if candidate.beats(scores[best]) { best = index }
+  }
+
+  best
+}
+
+// The winning floor, and every position's score in the order that they were tried.
+pub data Choice { floor: Floor, winner: Int, scores: List<Score> }
+
+pub fn choose(job: Job, candidates: [Position]) -> Choice {
+  require not candidates.is_empty()
+
+  claim 0 <= result.winner < candidates.size
+  claim identical(result.floor, job.lay(candidates[result.winner]))
+
+  // No position lays a floor with fewer slivers, or with as few slivers and fewer cuts.
+  claim every position in candidates {
+    best = result.floor.counts()
+    other = job.lay(position).counts()
+    best.slivers < other.slivers or (best.slivers == other.slivers and best.cut() <= other.cut())
+  }
+
+  // Only the scores are kept, since all of the floors at once could fill the memory.
+  scores = parallel.map(candidates, position => score(job, position))
+  winner = winner_of(scores)
+  Choice { floor: job.lay(candidates[winner]), winner, scores }
+}
