@@ -68,11 +68,16 @@ fn Job.fitted(self, tile: Tile, outline: [Spot]) -> LaidTile? {
   if pieces.is_empty() { none } else { LaidTile { tile, fit: :cut(pieces) } }
 }
 
-pub fn LaidTile.slivers(self) -> Int {
-  match @fit {
-    :whole => 0
-    :cut(pieces) => pieces.count(piece => piece.is_sliver)
+pub fn Floor.slivers(self) -> List<Polygon> {
+  var slivers = List<Polygon>()
+  for laid in @tiles {
+    :cut(pieces) = laid.fit else continue
+    for piece in pieces {
+      if piece.is_sliver { slivers.push(piece.outline) }
+    }
   }
+
+  slivers
 }
 
 pub data TileCount { whole: Int, cut: Int }
@@ -87,7 +92,7 @@ pub fn Floor.counts(self) -> Counts {
   claim result.thick.whole + result.thick.cut == @tiles.count(laid => laid.tile.kind() == :thick)
   claim result.thick.whole + result.thin.whole == @tiles.count(laid => laid.fit is :whole)
 
-  Counts { thick: @count(:thick), thin: @count(:thin), slivers: @tiles.sum(laid => laid.slivers()) }
+  Counts { thick: @count(:thick), thin: @count(:thin), slivers: @slivers().size }
 }
 
 fn Floor.count(self, kind: Kind) -> TileCount {

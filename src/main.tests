@@ -1,5 +1,5 @@
 // These tests run the real main on a simulated machine.
-import server/scenarios { CommandResult, run_command }
+import server/scenarios { CommandResult, read_file, run_command }
 
 const hall = "0 0\n2000 0\n2000 1500\n0 1500\n"
 
@@ -23,6 +23,30 @@ test "it reports the counts of the best position" with scenarios {
       Position 10 is the best of 20 from seed 1. They left 9 to 21 slivers.
 
       """
+  })
+}
+
+test "the plan is printed, or saved with --out" with scenarios {
+  with_tool(() => {
+    printed = run_command("hall.txt -s 200 --tries 3")
+    expect printed.stdout.starts_with("<svg ") and printed.stdout.ends_with("</svg>\n")
+    expect run_command("hall.txt -s 200 --tries 3 -o plan.svg")
+      == CommandResult { stderr: printed.stderr }
+    expect read_file("plan.svg") == printed.stdout
+  })
+}
+
+test "the plan never replaces the outline" with scenarios {
+  with_tool(() => {
+    expect run_command("hall.txt -s 200 -o ./hall.txt").exit_code == 2
+    expect read_file("hall.txt") == hall
+  })
+}
+
+test "a plan that can't be saved exits with 3" with scenarios {
+  with_tool(() => {
+    expect run_command("hall.txt -s 200 --tries 1 -o nowhere/plan.svg")
+      == refusal(3, "the plan wasn't written: \"nowhere/plan.svg\": no such file or folder")
   })
 }
 

@@ -20,6 +20,13 @@ pub fn area(polygon: [Spot]) -> F64 {
   twice / 2.0
 }
 
+// Returns the average of the corners.
+pub fn middle(polygon: [Spot]) -> Spot {
+  var total: Spot = Vec2.zero()
+  for corner in polygon { total = total + corner }
+  total.scale(1.0 / F64(polygon.size))
+}
+
 // A spot that's on the outline itself may count either way.
 pub fn contains(polygon: [Spot], spot: Spot) -> Bool {
   var is_inside = false

@@ -21,6 +21,12 @@ expect_text() {
 printf '0 0\n3600 0\n3600 2400\n0 2400\n' > room.txt
 expect_exit 0 "$PROGRAM" room.txt --side 150
 expect_text err 'the best of 200'
+expect_text out '</svg>'
+
+# A second run, on however many cores, saves the very same plan.
+mv out printed.svg
+expect_exit 0 "$PROGRAM" room.txt --side 150 --out saved.svg
+cmp printed.svg saved.svg
 
 expect_exit 2 "$PROGRAM" missing --side 150
 expect_text err 'no such file or folder'

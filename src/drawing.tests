@@ -1,0 +1,85 @@
+// These tests read the drawing back, to check what the setter really lays from.
+import ./polygon { Polygon }
+import ./samples { Sample }
+
+fn drawn(sample: Sample, x: i16, y: i16) -> (Floor, Text) {
+  floor = sample.job(250.0).lay(vec2(F64(x) / 7.0 + 0.013, F64(y) / 7.0 + 0.029))
+  (floor, View.fitting(floor, corner: vec2(0.0, 0.0), size: 900.0).draw(floor).xml())
+}
+
+// Returns what's in the group with this id, which may have groups one level below it.
+fn group(svg: Str, id: Str) -> Text {
+  (_, some(rest)) = svg.cut_text("<g id=\"{id}\"") else panic("the group is there")
+  var inside = ""
+  for part in rest.split_text("</g>") {
+    inside.add(part)
+    if not part.contains("<g>") { break }
+  }
+
+  inside
+}
+
+fn values(elements: Str, attribute: Str) -> List<Text> {
+  elements.split_text(" {attribute}=\"").list()[1..].map(rest => copy rest.cut('"').0)
+}
+
+fn read_pair(pair: Str) -> Spot {
+  [x, y] = pair.split(',').filter_map(number => number.to_float()) else panic("it's a pair")
+  vec2(x, y)
+}
+
+// The page is upside down, so reversing the corners makes them counterclockwise again.
+fn polygons(svg: Str, id: Str) -> List<Polygon> {
+  values(group(svg, id), "points").map(points => points.words().map(read_pair).reversed())
+}
+
+test "the drawing has the tiles that were counted" (sample: Sample, x: i16, y: i16) {
+  (floor, svg) = drawn(sample, x, y)
+  counts = floor.counts()
+  expect polygons(svg, "whole-thick").size == counts.thick.whole
+  expect polygons(svg, "whole-thin").size == counts.thin.whole
+  expect group(svg, "cut-thick").count("<g>") == counts.thick.cut
+  expect group(svg, "cut-thin").count("<g>") == counts.thin.cut
+  expect polygons(svg, "slivers").size == counts.slivers
+  expect group(svg, "sliver-rings").count("<circle") == counts.slivers
+}
+
+test "the drawn tiles fill the drawn room, which is on the page" (sample: Sample, x: i16, y: i16) {
+  (_, svg) = drawn(sample, x, y)
+  room = polygons(svg, "walls")[0]
+  var area = 0.0, perimeter = 0.0
+  for id in ["whole-thick", "whole-thin", "cut-thick", "cut-thin"] {
+    for shape in polygons(svg, id) { area += polygon.area(shape) }
+  }
+
+  for i, corner in room { perimeter += (room[(i + 1) % room.size] - corner).length() }
+
+  // Rounding moves a corner by less than 0.1.
+  expect area.is_near(polygon.area(room), 0.1 * perimeter)
+  expect room.all(corner => 0.0 <= corner.x <= 900.0 and 0.0 <= corner.y <= 900.0)
+}
+
+test "in the room, each arc ends just where one of its color begins" (
+  sample: Sample,
+  x: i16,
+  y: i16,
+) {
+  (_, svg) = drawn(sample, x, y)
+  room = polygons(svg, "walls")[0]
+  for color in Color.all {
+    var ends = Map<Text, Int>()
+    for path in values(group(svg, "{color.name}-arcs"), "d") {
+      [from, _, _, _, _, to] = path.words().list() else panic("it's one arc")
+      ends.increment(from.trim_prefix("M"))
+      ends.increment(to)
+    }
+
+    expect not ends.is_empty()
+    for end, count in ends {
+      spot = read_pair(end)
+      if polygon.contains(room, spot) and not polygon.outline_is_within(room, 0.2, spot) {
+        expect count == 2
+      }
+    }
+  }
+}
