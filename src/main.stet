@@ -49,7 +49,7 @@ fn main() -> u8 {
 
   job = Job { room: outline, side: options.side, sliver_percent: options.sliver }
   choice = search.choose(job, search.positions(options.seed, options.tries))
-  svg = plan.svg(choice)
+  svg = plan.svg(job, choice, options.seed)
   io.save_or_print(options.out?.path(), add => add(svg)) catch e {
     return io.report(3, "penrose-floor: the plan wasn't written: {e}")
   }

@@ -1,22 +1,92 @@
-// The laying plan, as an SVG page.
+// The laying plan, as an SVG page: a heading, the floor with its walls' lengths, and the counts.
 import markup
 import vectors { vec2 }
-import ./drawing { View, ink }
+import ./drawing { View, fill, ink, sliver_fill }
+import ./floor { Counts, Floor, Job, TileCount }
+import ./halves { Kind }
+import ./polygon { Spot }
 import ./search { Choice }
+import ./summary
 
-const page_width = 1000.0
-const margin = 50.0
+const page_width = 1000
+const margin = 50
+const heading_height = 125
+const key_height = 190
 
-pub fn svg(choice: Choice) -> Text {
-  view = View.fitting(choice.floor, corner: vec2(margin, margin), size: page_width - 2.0 * margin)
-  height = (view.height + 2.0 * margin).to_fixed(0)
+pub fn svg(job: Job, choice: Choice, seed: Int) -> Text {
+  floor = choice.floor
+  corner = vec2(F64(margin), F64(heading_height))
+  view = View.fitting(floor, corner, size: F64(page_width - 2 * margin))
+  key_top = F64(heading_height + margin) + view.height.ceil()
   page: Html = """
-    <svg xmlns="http://www.w3.org/2000/svg" viewBox="0 0 {page_width} {height}" font-family="sans-serif" fill="{ink}">
+    <svg xmlns="http://www.w3.org/2000/svg" viewBox="0 0 {page_width} {key_top + F64(key_height)}" font-family="sans-serif" font-size="16" fill="{ink}">
     <title>Penrose floor</title>
     <rect width="100%" height="100%" fill="white"/>
-    {view.draw(choice.floor)}
+    <text x="{margin}" y="60" font-size="28" font-weight="bold">Penrose floor</text>
+    <text x="{margin}" y="88">Tiles of side {job.side} mm. {summary.search_outcome(choice, seed)}</text>
+    {view.draw(floor)}
+    {wall_lengths(job, floor, view)}
+    <g id="key" transform="translate({margin} {key_top})">
+    {key(job, floor.counts())}
+    </g>
     </svg>
 
     """
   page.xml()
+}
+
+fn wall_lengths(job: Job, floor: Floor, view: View) -> Html {
+  var labels = List<Html>()
+  for i, wall in job.room.walls() {
+    from = view.place(floor.outline[i])
+    to = view.place(floor.outline[(i + 1) % floor.outline.size])
+    millimeters = F64(wall.to.x - wall.from.x).hypot(F64(wall.to.y - wall.from.y))
+    if wall_label("{millimeters.to_fixed(0)} mm", from, to) is some(label) { labels.push(label) }
+  }
+
+  """
+    <g id="wall-lengths" font-size="14" text-anchor="middle" stroke="white" stroke-width="5" stroke-linejoin="round" paint-order="stroke">
+    {labels}</g>
+    """
+}
+
+// Writes along the outside of a wall, the right way up. Returns none if the wall is too short.
+fn wall_label(words: Str, from: Spot, to: Spot) -> Html? {
+  along = to - from
+  if along.length() < 9.0 * F64(words.size) { return none }
+
+  at = from.mix(to, 0.5) + along.perpendicular().scale(17.0 / along.length())
+  degrees = (along.y.atan2(along.x).to_degrees() + 90.0).floor_mod(180.0) - 90.0
+  placing = "translate({at.x.to_fixed(1)} {at.y.to_fixed(1)}) rotate({degrees.to_fixed(1)})"
+  label: Html = "<text y=\"5\" transform=\"{placing}\">{words}</text>\n"
+  label
+}
+
+fn key(job: Job, counts: Counts) -> Html {
+  """
+    <line x2="{page_width - 2 * margin}" stroke="#c4c0b8"/>
+    {key_row(:thick, "Thick (72° and 108°)", counts.thick, y: 40)}
+    {key_row(:thin, "Thin (36° and 144°)", counts.thin, y: 82)}
+    <text y="124">Slivers</text>
+    <path d="M248,125 h18 l-9,-16 Z" fill="{sliver_fill}"/>
+    <circle cx="257" cy="119" r="14" fill="none" stroke="{sliver_fill}" stroke-width="1.5"/>
+    <text x="305" y="124">{counts.slivers} ({summary.sliver_rule(job)})</text>
+    <text x="{page_width - 2 * margin}" y="124" text-anchor="end" font-weight="bold">{(counts.whole() + counts.cut()).with_noun("tile", "tiles")} in all</text>
+    """
+}
+
+fn key_row(kind: Kind, title: Str, count: TileCount, y: Int) -> Html {
+  """
+    <text y="{y}">{title}</text>
+    {swatch(kind, is_whole: true, x: 257, y: y - 5)}<text x="305" y="{y}">{count.whole.with_commas()} whole</text>
+    {swatch(kind, is_whole: false, x: 507, y: y - 5)}<text x="555" y="{y}">{count.cut.with_commas()} cut</text>
+    <text x="{page_width - 2 * margin}" y="{y}" text-anchor="end">{(count.whole + count.cut).with_commas()} {kind.name}</text>
+    """
+}
+
+fn swatch(kind: Kind, is_whole: Bool, x: Int, y: Int) -> Html {
+  points = if kind == :thick { "-24,0 0,17.5 24,0 0,-17.5" } else { "-28.5,0 0,9.3 28.5,0 0,-9.3" }
+  """
+    <polygon transform="translate({x} {y})" points="{points}" fill="{fill(kind, is_whole)}" stroke="{ink}" stroke-width="0.7"/>
+    """
 }

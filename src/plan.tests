@@ -1,0 +1,53 @@
+import ./samples { Sample }
+
+fn plan_of(sample: Sample) -> (Counts, Text) {
+  job = sample.job(200.0)
+  choice = search.choose(job, search.positions(5, 4))
+  (choice.floor.counts(), svg(job, choice, seed: 5))
+}
+
+// Returns the words of each text element after the group with this id begins.
+fn texts_from(page: Str, id: Str) -> List<Text> {
+  (_, some(rest)) = page.cut_text("<g id=\"{id}\"") else panic("the group is there")
+  parts = rest.split_text("</text>").list()
+  parts[..parts.size - 1].filter_map(part => part.cut_last('>').1.map(words => copy words))
+}
+
+test "the key gives the floor's counts" {
+  (counts, page) = plan_of(each(Sample.rectangle, Sample.partitioned))
+  (thick, thin) = (counts.thick, counts.thin)
+  expected: List<Text> = [
+    "Thick (72° and 108°)",
+    "{thick.whole} whole",
+    "{thick.cut} cut",
+    "{thick.whole + thick.cut} thick",
+    "Thin (36° and 144°)",
+    "{thin.whole} whole",
+    "{thin.cut} cut",
+    "{thin.whole + thin.cut} thin",
+    "Slivers",
+    "{counts.slivers} (pieces under 20% of a tile)",
+    "{thick.whole + thick.cut + thin.whole + thin.cut} tiles in all",
+  ]
+
+  expect texts_from(page, "key")[..expected.size] == expected[..]
+}
+
+fn lengths_in(sample: Sample) -> Text {
+  texts_from(plan_of(sample).1, "wall-lengths")
+    .filter_map(words => words.strip_suffix(" mm"))
+    .join(" ")
+}
+
+test "each wall shows its length, if there's space" {
+  expect lengths_in(:triangle) == "2000 2267 1530"
+  expect lengths_in(:partitioned) == "990 1000 1000 990 1500 2000 1500"
+}
+
+test "a wall's length is outside the room, and never upside down" {
+  (left, right) = (vec2(0.0, 100.0), vec2(200.0, 100.0))
+  expect wall_label("1 mm", left, right)?.text().contains("translate(100.0 117.0) rotate(0.0)")
+    == true
+  expect wall_label("1 mm", right, left)?.text().contains("translate(100.0 83.0) rotate(0.0)")
+    == true
+}
