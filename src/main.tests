@@ -21,6 +21,7 @@ test "it reports the counts of the best position" with scenarios {
       All        66      48     114
       Slivers: 9 (pieces under 20% of a tile)
       Position 10 is the best of 20 from seed 1. They left 9 to 21 slivers.
+      Start at A, 1097 mm right and 830 mm up from O, the corner at (0, 0).
 
       """
   })
@@ -60,7 +61,7 @@ test "the outline may come from standard input" with scenarios {
 test "the seed and the sliver share are used" with scenarios {
   with_tool(() => {
     report = run_command("hall.txt -s 200 --tries 1 --seed 7 --sliver 0").stderr
-    expect report.ends_with(
+    expect report.contains(
       "Slivers: 0 (pieces under 0% of a tile)\nOne position was tried, from seed 7.\n"
     )
   })

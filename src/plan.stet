@@ -6,12 +6,14 @@ import ./floor { Counts, Floor, Job, TileCount }
 import ./halves { Kind }
 import ./polygon { Spot }
 import ./search { Choice }
+import ./start
 import ./summary
 
 const page_width = 1000
 const margin = 50
-const heading_height = 125
-const key_height = 190
+const heading_height = 150
+const key_height = 170
+const chalk = "#7a1fa2"
 
 pub fn svg(job: Job, choice: Choice, seed: Int) -> Text {
   floor = choice.floor
@@ -25,6 +27,7 @@ pub fn svg(job: Job, choice: Choice, seed: Int) -> Text {
     <text x="{margin}" y="60" font-size="28" font-weight="bold">Penrose floor</text>
     <text x="{margin}" y="88">Tiles of side {job.side} mm. {summary.search_outcome(choice, seed)}</text>
     {view.draw(floor)}
+    {setting_out(job, floor, view)}
     {wall_lengths(job, floor, view)}
     <g id="key" transform="translate({margin} {key_top})">
     {key(job, floor.counts())}
@@ -33,6 +36,29 @@ pub fn svg(job: Job, choice: Choice, seed: Int) -> Text {
 
     """
   page.xml()
+}
+
+// Shows where to begin: a point to measure to, and a chalk line through it.
+fn setting_out(job: Job, floor: Floor, view: View) -> Html {
+  first = start.find(job, floor) else return ""
+  a = view.place(first.spot)
+  y = a.y.to_fixed(2)
+  """
+    <g id="start">
+    <text x="{margin}" y="112">{first.directions(job)} The dashed line is parallel to the x axis.</text>
+    <path clip-path="url(#room)" d="M0,{y} H{page_width}" stroke="{chalk}" stroke-width="1.5" stroke-dasharray="8 4"/>
+    {marker("A", a)}{marker("O", view.place(floor.outline[0]))}</g>
+    """
+}
+
+fn marker(letter: Str, at: Spot) -> Html {
+  """
+    <g transform="translate({at.x.to_fixed(2)} {at.y.to_fixed(2)})" fill="{chalk}" stroke="white">
+    <circle r="4.5" stroke-width="1.5"/>
+    <text x="-20" y="21" font-size="20" font-weight="bold" stroke-width="5" stroke-linejoin="round" paint-order="stroke">{letter}</text>
+    </g>
+
+    """
 }
 
 fn wall_lengths(job: Job, floor: Floor, view: View) -> Html {

@@ -51,3 +51,8 @@ test "a wall's length is outside the room, and never upside down" {
   expect wall_label("1 mm", right, left)?.text().contains("translate(100.0 83.0) rotate(0.0)")
     == true
 }
+
+test "the plan says where to start, and marks both points" {
+  texts = texts_from(plan_of(:rectangle).1, "start")
+  expect texts[0].starts_with("Start at A, ") and texts[1] == "A" and texts[2] == "O"
+}

@@ -16,7 +16,7 @@ pub type OutlineError =
   | too_few_corners
   | walls_meet(Wall, Wall)
 
-Corner is Shown {
+pub Corner is Shown {
   fn text(self) -> LogLine { "({@x}, {@y})" }
 }
 

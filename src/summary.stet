@@ -1,6 +1,7 @@
 // The counts and the search's outcome, in words.
 import ./floor { Job }
 import ./search { Choice }
+import ./start
 
 pub fn sliver_rule(job: Job) -> Text { "pieces under {job.sliver_percent}% of a tile" }
 
@@ -14,7 +15,7 @@ pub fn search_outcome(choice: Choice, seed: Int) -> Text {
 
 pub fn report(job: Job, choice: Choice, seed: Int) -> Text {
   counts = choice.floor.counts()
-  lines: List<Text> = [
+  var lines: List<Text> = [
     row("", ["whole", "cut", "total"]),
     count_row("Thick", counts.thick.whole, counts.thick.cut),
     count_row("Thin", counts.thin.whole, counts.thin.cut),
@@ -22,6 +23,8 @@ pub fn report(job: Job, choice: Choice, seed: Int) -> Text {
     "Slivers: {counts.slivers} ({sliver_rule(job)})",
     search_outcome(choice, seed),
   ]
+
+  if start.find(job, choice.floor) is some(first) { lines.push(first.directions(job)) }
 
   lines.join("\n")
 }

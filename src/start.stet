@@ -1,0 +1,34 @@
+// Where the setter begins, so that the pattern lands in the position that was chosen.
+import ./floor { Floor, Job }
+import ./lattice { step }
+import ./polygon { Spot }
+
+// The left end of a tile's edge that's parallel to the x axis. A chalk line along that edge fixes
+// the pattern's direction, and the point on it fixes its position.
+pub data Start {
+  spot: Spot,    // in the pattern
+  offset: Spot,  // from the room's first corner, in millimeters
+}
+
+// Begins near the room's middle, so that small errors have the least distance to grow over. Returns
+// none if the room is too small to have such a point in it.
+pub fn find(job: Job, floor: Floor) -> Start? {
+  middle = polygon.middle(floor.outline)
+  var spots = List<Spot>()
+  for laid in floor.tiles {
+    for edge in laid.tile.edges() {
+      if edge.to.minus(edge.from) == step(0) { spots.push(edge.from.place()) }
+      if edge.from.minus(edge.to) == step(0) { spots.push(edge.to.place()) }
+    }
+  }
+
+  spots.retain(spot => polygon.contains(floor.outline, spot))
+  spot = try spots.min_by(candidate => (candidate - middle).length())
+  Start { spot, offset: (spot - floor.outline[0]).scale(job.side) }
+}
+
+pub fn Start.directions(self, job: Job) -> Text {
+  across = "{@offset.x.abs().to_fixed(0)} mm {if @offset.x < 0.0 { "left" } else { "right" }}"
+  up = "{@offset.y.abs().to_fixed(0)} mm {if @offset.y < 0.0 { "down" } else { "up" }}"
+  "Start at A, {across} and {up} from O, the corner at {job.room.corners[0]}."
+}
