@@ -59,6 +59,9 @@ pub fn View.place(self, spot: Spot) -> Spot {
 // Writes a length that's in tile sides.
 fn View.length(self, sides: F64) -> Text { (sides * @scale).to_fixed(@decimals) }
 
+// Lines grow with the tiles only up to a point, or a floor of a few large tiles would be all ink.
+fn View.line_width(self, sides: F64) -> Text { (sides * min(@scale, 70.0)).to_fixed(@decimals + 1) }
+
 fn View.pair(self, spot: Spot) -> Text {
   placed = @place(spot)
   "{placed.x.to_fixed(@decimals)},{placed.y.to_fixed(@decimals)}"
@@ -83,12 +86,12 @@ pub fn View.draw(self, floor: Floor) -> Html {
   offcuts = floor.tiles.filter(laid => laid.fit is :cut(_)).map(laid => @polygon(laid.tile.shape()))
   """
     <clipPath id="room">{room}</clipPath>
-    <g id="offcuts" fill="none" stroke="#c4c0b8" stroke-width="{@length(0.015)}" stroke-linejoin="round">
+    <g id="offcuts" fill="none" stroke="#c4c0b8" stroke-width="{@line_width(0.015)}" stroke-linejoin="round">
     {offcuts}</g>
     <g id="walls" fill="none" stroke="{ink}" stroke-width="7">{room}</g>
-    <g stroke="#5c564c" stroke-width="{@length(0.02)}" stroke-linejoin="round">
+    <g stroke="#5c564c" stroke-width="{@line_width(0.02)}" stroke-linejoin="round">
     {Kind.all.map(kind => @tiles(floor, kind))}{@slivers(floor)}</g>
-    <g clip-path="url(#room)" fill="none" stroke-width="{@length(0.07)}">
+    <g clip-path="url(#room)" fill="none" stroke-width="{@line_width(0.07)}">
     {Color.all.map(color => @arcs(floor, color))}</g>
     {@sliver_rings(floor)}
     """
@@ -128,7 +131,7 @@ fn View.sliver_rings(self, floor: Floor) -> Html {
   }
 
   """
-    <g id="sliver-rings" fill="none" stroke="{sliver_fill}" stroke-width="{@length(0.035)}">
+    <g id="sliver-rings" fill="none" stroke="{sliver_fill}" stroke-width="{@line_width(0.035)}">
     {rings}</g>
     """
 }
