@@ -63,9 +63,13 @@ fn marker(letter: Str, at: Spot) -> Html {
 
 fn wall_lengths(job: Job, floor: Floor, view: View) -> Html {
   var labels = List<Html>()
+  outline = floor.outline.map(corner => view.place(corner))
   for i, wall in job.room.walls() {
-    from = view.place(floor.outline[i])
-    to = view.place(floor.outline[(i + 1) % floor.outline.size])
+    (from, to) = (outline[i], outline[(i + 1) % outline.size])
+
+    // Behind a thin partition there's more floor, which a label would hide.
+    if [15.0, 30.0, 45.0].any(gap => polygon.contains(outline, beside(from, to, gap))) { continue }
+
     millimeters = F64(wall.to.x - wall.from.x).hypot(F64(wall.to.y - wall.from.y))
     if wall_label("{millimeters.to_fixed(0)} mm", from, to) is some(label) { labels.push(label) }
   }
@@ -76,12 +80,17 @@ fn wall_lengths(job: Job, floor: Floor, view: View) -> Html {
     """
 }
 
+// Returns the spot on the page that's this far out from the middle of a wall.
+fn beside(from: Spot, to: Spot, gap: F64) -> Spot {
+  from.mix(to, 0.5) + (to - from).perpendicular().scale(gap / (to - from).length())
+}
+
 // Writes along the outside of a wall, the right way up. Returns none if the wall is too short.
 fn wall_label(words: Str, from: Spot, to: Spot) -> Html? {
   along = to - from
   if along.length() < 9.0 * F64(words.size) { return none }
 
-  at = from.mix(to, 0.5) + along.perpendicular().scale(17.0 / along.length())
+  at = beside(from, to, 17.0)
   degrees = (along.y.atan2(along.x).to_degrees() + 90.0).floor_mod(180.0) - 90.0
   placing = "translate({at.x.to_fixed(1)} {at.y.to_fixed(1)}) rotate({degrees.to_fixed(1)})"
   label: Html = "<text y=\"5\" transform=\"{placing}\">{words}</text>\n"

@@ -41,7 +41,7 @@ fn lengths_in(sample: Sample) -> Text {
 
 test "each wall shows its length, if there's space" {
   expect lengths_in(:triangle) == "2000 2267 1530"
-  expect lengths_in(:partitioned) == "990 1000 1000 990 1500 2000 1500"
+  expect lengths_in(:partitioned) == "990 990 1500 2000 1500"
 }
 
 test "a wall's length is outside the room, and never upside down" {
