@@ -25,24 +25,29 @@ Options is cli.Cli {
   room as "ROOM", side as "-s --side MM", out as "-o --out", sliver as "--sliver PERCENT"
 }
 
-fn would_replace_outline(options: Options) -> Bool {
-  options.room.path() is some(room)
-    and options.out is some(out)
-    and io.is_same_file(room, out.path())
-}
+type WouldReplaceOutline {}
 
-fn read_room(file: Path?) -> Room { Room.read(io.reader_or_stdin(file).read_all().utf8_lossy()) }
+// Fails if saving the plan would destroy the outline, even one that standard input comes from.
+fn read_outline(path: Path?, out: Path?) -> List<u8> {
+  if path is some(named) {
+    if out is some(target) and io.is_same_file(named, target) { fail WouldReplaceOutline {} }
+    return io.reader(named).read_all()
+  }
+
+  file = io.open_stdin() else return io.read_stdin()
+  if out is some(target) and io.stat(target) is some(stat) and stat.is_same_file(file.stat()) {
+    fail WouldReplaceOutline {}
+  }
+
+  file.read_all()
+}
 
 fn main() -> u8 {
   options = cli.read<Options>("penrose-floor") catch e { return cli.report(e) }
-  is_clash = would_replace_outline(options) catch e { return io.report(2, "penrose-floor: {e}") }
-  if is_clash {
-    return cli.report(cli.invalid("penrose-floor", "--out is the room's outline"))
-  }
-
-  outline = read_room(options.room.path()) catch e {
+  outline = Room.read(read_outline(options.room.path(), options.out?.path()).utf8_lossy()) catch e {
     return match e {
       room.OutlineError(mistake) => io.report(1, "penrose-floor: {mistake}")
+      WouldReplaceOutline(_) => io.report(2, "penrose-floor: --out is the room's outline")
       io.Error(reason) => io.report(2, "penrose-floor: {reason}")
     }
   }

@@ -28,6 +28,12 @@ mv out printed.svg
 expect_exit 0 "$PROGRAM" room.txt --side 150 --out saved.svg
 cmp printed.svg saved.svg
 
+# The outline may be redirected to standard input, and the plan still doesn't replace it.
+expect_exit 0 "$PROGRAM" - --side 150 --out saved.svg < room.txt
+cmp printed.svg saved.svg
+expect_exit 2 "$PROGRAM" - --side 150 --out room.txt < room.txt
+expect_text room.txt '3600 2400'
+
 expect_exit 2 "$PROGRAM" missing --side 150
 expect_text err 'no such file or folder'
 
