@@ -12,17 +12,22 @@ fn LaidTile.outlines(self) -> List<Polygon> {
   }
 }
 
+fn Floor.covered_area(self) -> F64 {
+  var area = 0.0
+  for laid in @tiles {
+    for outline in laid.outlines() { area += polygon.area(outline) }
+  }
+
+  area
+}
+
 test "the tiles and pieces add up to the room's area" (
   sample: Sample,
   side: TestSide,
   x: i16,
   y: i16,
 ) {
-  var area = 0.0
-  for laid in sample.job(F64(side)).lay(position_of(x, y)).tiles {
-    for outline in laid.outlines() { area += polygon.area(outline) }
-  }
-
+  area = sample.job(F64(side)).lay(position_of(x, y)).covered_area()
   expect (area * F64(side * side) / 1e6).is_near(sample.square_meters, 1e-9)
 }
 
@@ -67,4 +72,31 @@ test "a square around the middle star holds it whole" {
   room = Room.read("0 0\n330 0\n330 330\n0 330")
   counts = Job { room, side: 100.0, sliver_percent: 20 }.lay(vec2(-1.65, -1.65)).counts()
   expect counts.thick.whole == 5
+}
+
+type Radius = Int where 20 <= it <= 1500
+
+test "any spiky room is filled exactly, by tiles that match" (radii: [Radius; 11], x: i16, y: i16) {
+  corners = List.filled_by(11, i => {
+    angle = F64(i) * 0.57
+    Corner {
+      x: (F64(radii[i]) * angle.cos()).to_int_clamped(-1500, 1500),
+      y: (F64(radii[i]) * angle.sin()).to_int_clamped(-1500, 1500),
+    }
+  })
+
+  floor = Job { room: Room(corners), side: 200.0, sliver_percent: 20 }.lay(position_of(x, y))
+  edges = Set.of(floor.tiles.flat_map(laid => laid.tile.edges().map(edge => edge)))
+  expect edges.size == 4 * floor.tiles.size
+  for edge in edges {
+    middle = edge.from.plus(edge.to).place().scale(0.5)
+    is_on_wall = polygon.outline_is_within(floor.outline, 1e-6, middle)
+    if polygon.contains(floor.outline, middle) and not is_on_wall {
+      expect edges.has(edge.facing())
+    }
+  }
+
+  twice_the_area =
+    Room(corners).walls().sum(wall => wall.from.x * wall.to.y - wall.to.x * wall.from.y)
+  expect (2.0 * floor.covered_area() * 200.0 * 200.0).is_near(F64(twice_the_area), 0.01)
 }
