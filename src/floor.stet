@@ -91,6 +91,8 @@ pub fn Floor.counts(self) -> Counts {
   claim result.thick.whole + result.thick.cut + result.thin.whole + result.thin.cut == @tiles.size
   claim result.thick.whole + result.thick.cut == @tiles.count(laid => laid.tile.kind() == :thick)
   claim result.thick.whole + result.thin.whole == @tiles.count(laid => laid.fit is :whole)
+  claim result.thin.cut
+    == @tiles.count(laid => laid.tile.kind() == :thin and laid.fit is not :whole)
 
   Counts { thick: @count(:thick), thin: @count(:thin), slivers: @slivers().size }
 }
