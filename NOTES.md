@@ -16,3 +16,19 @@
 5. Of the positions tried, I get the one with the fewest slivers, and of those the fewest cuts.
 6. The counts of whole tiles, cut tiles and slivers are those of the plan that I lay from.
 7. The same room, options and seed give me the same plan again.
+
+## Other rules that a user would notice
+- If positions tie on both slivers and cuts, the one that was tried first wins.
+- More tries with the same seed begin with the same positions, so they never give a worse floor.
+- Each cut tile is counted as a new tile. Offcuts aren't reused, and nothing is added for breakage.
+- A tile that a wall divides into several pieces is one cut tile, and each piece may be a sliver.
+- There's no tolerance: a tile that a wall barely nicks is cut, and a gap that grout would fill is a
+  sliver.
+- A room is one outline, so it has no pillars or islands. Its walls may not cross, touch or double
+  back. It may go either way around, and a corner that's repeated at once, or at the end, counts once.
+- Corners are within 1,000 km of 0 0, which is what exact arithmetic allows. A side is from 1 mm to
+  1,000 km. The number of tiles has no limit but memory.
+- The plan is never saved over the outline that it was read from.
+- The starting point is the left end of a tile edge that's parallel to the x axis, inside the room
+  and nearest to the average of its corners. If there's no such point, the plan gives none.
+- A wall's length is left off the plan if it wouldn't fit, or would hide tiles.
