@@ -32,7 +32,6 @@ pub proof fn children_match_each_other(parent: Half, child: Half, edge: Edge) {
       or is_piece_of(edge, parent.blue_leg())
       or is_piece_of(edge, parent.base()) by {
     cases parent.kind
-    cases parent.is_mirrored
     cases parent.toward_gold
   }
 }
@@ -40,11 +39,7 @@ pub proof fn children_match_each_other(parent: Half, child: Half, edge: Edge) {
 proof fn children_have_every_piece(parent: Half, edge: Edge, piece: Edge) {
   require parent.has_edge(edge), is_piece_of(piece, edge)
 
-  claim parent.subdivided().any(child => child.has_edge(piece)) by {
-    cases parent.kind
-    cases parent.is_mirrored
-    cases parent.toward_gold
-  }
+  claim parent.subdivided().any(child => child.has_edge(piece))
 }
 
 // Where two halves matched along an edge, their children match along all of it.
