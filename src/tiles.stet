@@ -1,5 +1,4 @@
 // Whole rhombuses, and the arcs that are drawn on them.
-import arrays
 import ./halves { Edge, Half, Kind }
 import ./lattice { Direction, Point, step }
 import ./polygon { Spot }
@@ -24,7 +23,10 @@ pub fn Tile.corners(self) -> [Point; 4] {
   [@left.apex, @left.gold_corner(), @right.apex, @left.blue_corner()]
 }
 
-pub fn Tile.shape(self) -> [Spot; 4] { arrays.map(@corners(), corner => corner.place()) }
+pub fn Tile.shape(self) -> [Spot; 4] {
+  corners = @corners()
+  [corners[0].place(), corners[1].place(), corners[2].place(), corners[3].place()]
+}
 
 pub fn Tile.edges(self) -> [Edge; 4] {
   [@left.gold_leg(), @right.gold_leg(), @right.blue_leg(), @left.blue_leg()]
