@@ -29,7 +29,21 @@ pub type Fit = whole | cut(List<Piece>)
 pub data LaidTile { tile: Tile, fit: Fit }
 pub data Floor { outline: Polygon, tiles: List<LaidTile> }
 
+// Whether the pieces that are marked as slivers are just those under the job's share of the tile.
+spec fn Job.has_marked_slivers(self, laid: LaidTile) -> Bool {
+  :cut(pieces) = laid.fit else return true
+  share = polygon.area(laid.tile.shape()) * F64(@sliver_percent) / 100.0
+  every piece in pieces { piece.is_sliver == (polygon.area(piece.outline) < share) }
+}
+
 pub fn Job.lay(self, position: Position) -> Floor {
+  claim every laid in result.tiles { @has_marked_slivers(laid) }
+
+  // The setter isn't told to cut a tile of which nothing is laid.
+  claim every laid in result.tiles {
+    if laid.fit is :cut(pieces) { not pieces.is_empty() }
+  }
+
   outline = @outline_at(position)
   near = pattern.tiles_over(reach_of(outline), disc => touches_room(disc, outline))
   Floor { outline, tiles: near.filter_map(tile => @fitted(tile, outline)) }
@@ -54,6 +68,8 @@ fn touches_room(disc: Disc, outline: [Spot]) -> Bool {
 
 // Returns none for a tile that's outside the room.
 fn Job.fitted(self, tile: Tile, outline: [Spot]) -> LaidTile? {
+  claim if result is some(laid) { @has_marked_slivers(laid) }
+
   shape = tile.shape()
   if not polygon.outline_crosses(outline, shape) {
     is_inside = polygon.contains(outline, shape[0].mix(shape[2], 0.5))
@@ -68,7 +84,28 @@ fn Job.fitted(self, tile: Tile, outline: [Spot]) -> LaidTile? {
   if pieces.is_empty() { none } else { LaidTile { tile, fit: :cut(pieces) } }
 }
 
+// Each piece counts, so a tile that a wall divides may leave several.
+spec fn LaidTile.sliver_count(self) -> Int {
+  match @fit {
+    :whole => 0
+    :cut(pieces) => pieces.count(piece => piece.is_sliver)
+  }
+}
+
+pub spec fn Floor.sliver_count(self) -> Int { @tiles.sum(laid => laid.sliver_count()) }
+pub spec fn Floor.cut_count(self) -> Int { @tiles.count(laid => laid.fit is not :whole) }
+
+spec fn LaidTile.sliver_outlines(self) -> [Polygon] {
+  match @fit {
+    :whole => []
+    :cut(pieces) => pieces.filter(piece => piece.is_sliver).map(piece => piece.outline)
+  }
+}
+
 pub fn Floor.slivers(self) -> List<Polygon> {
+  claim result.size == @sliver_count()
+  claim identical(result, @tiles.flat_map(laid => laid.sliver_outlines()))
+
   var slivers = List<Polygon>()
   for laid in @tiles {
     :cut(pieces) = laid.fit else continue
@@ -93,6 +130,8 @@ pub fn Floor.counts(self) -> Counts {
   claim result.thick.whole + result.thin.whole == @tiles.count(laid => laid.fit is :whole)
   claim result.thin.cut
     == @tiles.count(laid => laid.tile.kind() == :thin and laid.fit is not :whole)
+  claim result.cut() == @cut_count() and result.whole() == @tiles.size - @cut_count()
+  claim result.slivers == @sliver_count()
 
   Counts { thick: @count(:thick), thin: @count(:thin), slivers: @slivers().size }
 }

@@ -62,6 +62,12 @@ test "a thin partition cuts some tiles in two" {
   expect floor.tiles.any(laid => laid.outlines().size == 2)
 }
 
+test "each small piece of a divided tile is a sliver" {
+  floor = Job { ..Sample.partitioned.job(200.0), sliver_percent: 100 }.lay(vec2(3.3, 7.1))
+  pieces = floor.tiles.sum(laid => if laid.fit is :whole { 0 } else { laid.outlines().size })
+  expect floor.counts().slivers == pieces and pieces > floor.counts().cut()
+}
+
 test "a room inside one tile takes one cut tile" {
   counts = Sample.speck.job(each(500.0, 1e9)).lay(vec2(3.3, 7.1)).counts()
   expect (counts.whole(), counts.cut(), counts.slivers) == (0, 1, 1)

@@ -50,17 +50,26 @@ fn winner_of(scores: [Score]) -> Int {
 // The winning floor, and every position's score in the order that they were tried.
 pub data Choice { floor: Floor, winner: Int, scores: List<Score> }
 
+// Whether a floor has fewer slivers than another, or as few slivers and fewer cut tiles.
+spec fn is_better(one: Floor, other: Floor) -> Bool {
+  one.sliver_count() < other.sliver_count()
+    or (one.sliver_count() == other.sliver_count() and one.cut_count() < other.cut_count())
+}
+
 pub fn choose(job: Job, candidates: [Position]) -> Choice {
   require not candidates.is_empty()
 
   claim 0 <= result.winner < candidates.size
   claim identical(result.floor, job.lay(candidates[result.winner]))
 
-  // No position lays a floor with fewer slivers, or with as few slivers and fewer cuts.
-  claim every position in candidates {
-    best = result.floor.counts()
-    other = job.lay(position).counts()
-    best.slivers < other.slivers or (best.slivers == other.slivers and best.cut() <= other.cut())
+  // No position lays a better floor, and each that was tried earlier lays a worse one.
+  claim every position in candidates { not is_better(job.lay(position), result.floor) }
+  claim every position in candidates[..result.winner] { is_better(result.floor, job.lay(position)) }
+
+  claim result.scores.size == candidates.size
+  claim every i, position in candidates {
+    laid = job.lay(position)
+    result.scores[i].slivers == laid.sliver_count() and result.scores[i].cuts == laid.cut_count()
   }
 
   // Only the scores are kept, since all of the floors at once could fill the memory.
