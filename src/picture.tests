@@ -1,0 +1,129 @@
+// Reads an SVG page as a viewer would, for the tests of what the setter sees.
+//
+// It panics at any attribute that it doesn't know, since that might hide or move a shape.
+import vectors { vec2 }
+import ./polygon { Polygon, Spot }
+
+const inherited: List<Text> = [
+  "fill",
+  "stroke",
+  "stroke-width",
+  "stroke-linejoin",
+  "stroke-dasharray",
+  "clip-path",
+  "paint-order",
+  "font-family",
+  "font-size",
+  "font-weight",
+  "text-anchor",
+]
+
+const own = Set.of("xmlns viewBox width height points d x y x2 cx cy r".words().map(w => copy w))
+
+pub data Element {
+  name: Text = "",
+  attributes: Map<Text, Text> = Map(),  // with those that it inherits
+  group: Text = "",                     // the nearest id, on it or around it
+  order: Int = -1,                      // later elements are painted over earlier ones
+  parent: Int = -1,                     // the order of the element around it
+  origin: Spot = vec2(0.0, 0.0),        // where its transforms put (0, 0) on the page
+  degrees: F64 = 0.0,
+  words: Text = "",
+}
+
+pub fn elements(svg: Str) -> List<Element> {
+  var found = List<Element>(), open: List<Element> = [Element {}]
+  for part in svg.split('<').list()[1..] {
+    (tag, some(words)) = part.cut('>') else panic("a tag is closed")
+    if tag.strip_prefix("/") is some(name) {
+      expect open.pop()?.name == name
+      continue
+    }
+
+    element =
+      open[open.size - 1].child(tag.trim_suffix("/"), order: found.size, words: words.trim())
+    if not tag.ends_with("/") { open.push(element) }
+    found.push(element)
+  }
+
+  expect open.size == 1
+  found
+}
+
+fn Element.child(self, tag: Str, order: Int, words: Str) -> Element {
+  (name, rest) = tag.cut(' ')
+  var child = Element { ..self, name, order, parent: @order, words }
+  child.attributes.retain((key, _) => inherited.has(key))
+  for pair in (rest else "").split('"').list().chunks(2) {
+    [before, value] = pair else continue
+    key = before.trim().trim_suffix("=")
+    if key == "id" {
+      child.group = value
+    } else if key == "transform" {
+      child.transform(value)
+    } else if inherited.has(key) or own.has(key) {
+      child.attributes[key] = value
+    } else {
+      panic("the tests don't know what {key} does")
+    }
+  }
+
+  child
+}
+
+fn Element.transform(edit self, steps: Str) {
+  for step in steps.trim_suffix(")").split(')') {
+    expect @degrees == 0.0
+    (name, some(arguments)) = step.trim().cut('(') else panic("a transform has arguments")
+    match (name, numbers_in(arguments)) {
+      ("translate", [x, y]) => @origin = @origin + vec2(x, y)
+      ("rotate", [degrees]) => @degrees = degrees
+      else => panic("the tests don't know what {step} does")
+    }
+  }
+}
+
+pub fn numbers_in(text: Str) -> List<F64> {
+  text.split_in(ascii_set_where(c => c is not '0'..='9' | '.' | '-'))
+    .filter_map(word => word.to_float())
+}
+
+pub fn Element.get(self, key: Str) -> Str { @attributes.get(key) else "" }
+
+// A missing coordinate is 0.
+pub fn Element.number(self, key: Str) -> F64 {
+  value = @attributes.get(key) else return 0.0
+  value.to_float() else panic("{key} is a number")
+}
+
+// Where a circle's center or a text's anchor is on the page.
+pub fn Element.anchor(self) -> Spot {
+  (x, y) = if @name == "circle" { ("cx", "cy") } else { ("x", "y") }
+  angle = @degrees.to_radians()
+  @origin + vec2(@number(x), @number(y)).rotate(vec2(angle.cos(), angle.sin()))
+}
+
+pub fn Element.points(self) -> Polygon {
+  expect @name == "polygon" and @degrees == 0.0
+  numbers_in(@get("points")).chunks(2).map(pair => @origin + vec2(pair[0], pair[1]))
+}
+
+// Whether it's drawn as a line that shows on the white page, with nothing filled in.
+pub fn Element.is_line(self) -> Bool {
+  @get("fill") == "none" and brightness(@get("stroke")) < 600 and @number("stroke-width") >= 0.1
+}
+
+// Adds up the red, green and blue of a color such as #c9800f. White has 765.
+pub fn brightness(color: Str) -> Int {
+  rgb = color.trim_prefix("#").parse_digits(16) else panic("{color} is a color")
+  Int((rgb >> 16) + ((rgb >> 8) & 255) + (rgb & 255))
+}
+
+test "an element has its groups' colors and translations" {
+  page = `<g id="a" fill="red" transform="translate(1 2)"><g transform="translate(10 20)">`
+    + `<circle cx="100"/></g><text fill="blue" y="5" transform="rotate(-90)">Hi</text></g>`
+  [_, _, circle, text] = elements(page)[..] else panic("there are four")
+  expect (circle.group, circle.get("fill"), circle.anchor()) == ("a", "red", vec2(111.0, 22.0))
+  expect text.get("fill") == "blue" and text.words == "Hi"
+  expect (text.anchor() - vec2(6.0, 2.0)).length() < 1e-9
+}

@@ -1,0 +1,216 @@
+// These tests measure the finished plan as the setter would. They know only what he entered and
+// what's on the page, and use none of the floor, the view or the colors that it was drawn from.
+import vectors { vec2 }
+import ./floor { Job, Percent }
+import ./picture { Element, brightness, numbers_in }
+import ./plan
+import ./polygon { Polygon, Spot }
+import ./room { Room }
+import ./samples { Sample }
+import ./search
+
+// The speck is too small on its page to take the scale from.
+type Measurable = Sample where it != :speck
+type TenthsOfMillimeters = Int where 2500 <= it <= 7000
+
+data Entry {
+  sample: Measurable,
+  first_corner: u8,
+  side: TenthsOfMillimeters,
+  sliver_percent: Percent,
+  seed: i16,
+}
+
+data Sheet {
+  job: Job,
+  elements: List<Element>,
+  first_corner: Spot,  // on the page
+  scale: F64,          // the length of a millimeter on the page
+}
+
+fn Entry.sheet(self) -> Sheet {
+  corners = @sample.job(1.0).room.corners
+  first = Int(@first_corner) % corners.size
+  room = Room(corners[first..] + corners[..first]) catch e { panic("it's the same room: {e}") }
+  job = Job { room, side: F64(@side) / 10.0, sliver_percent: @sliver_percent }
+  choice = search.choose(job, search.positions(@seed, 2))
+  elements = picture.elements(plan.svg(job, choice, @seed))
+
+  walls = elements.first_where(element => element.group == "walls" and element.name == "polygon")
+  drawn = walls?.points() else panic("the walls are drawn")
+  Sheet { job, elements, first_corner: drawn[0], scale: span(drawn) / span(corners_of(job)) }
+}
+
+fn corners_of(job: Job) -> Polygon {
+  job.room.corners.map(corner => vec2(F64(corner.x), F64(corner.y)))
+}
+
+fn span(corners: [Spot]) -> F64 {
+  corners.map(corner => (corner - corners[0]).length()).max_by(length => length) else 0.0
+}
+
+// Returns a spot of the page in the outline's own millimeters, where y runs up.
+fn Sheet.measure(self, spot: Spot) -> Spot {
+  away = (spot - @first_corner).scale(1.0 / @scale)
+  corners_of(@job)[0] + vec2(away.x, -away.y)
+}
+
+fn Sheet.outline(self, shape: Element) -> Polygon { shape.points().map(spot => @measure(spot)) }
+
+// The page is rounded to a thousandth of a side, and so are the corners that give its scale.
+fn Sheet.slack(self) -> F64 { @job.side / 250.0 }
+
+fn Sheet.is_at(self, one: Spot, other: Spot) -> Bool { (one - other).length() <= @slack() }
+
+fn Sheet.is_on(self, spot: Spot, shape: [Spot]) -> Bool {
+  polygon.contains(shape, spot) or polygon.outline_is_within(shape, @slack(), spot)
+}
+
+fn Sheet.named(self, name: Str, group: Str) -> List<Element> {
+  @elements.filter(element => element.name == name and element.group == group)
+}
+
+fn Sheet.only(self, name: Str, group: Str) -> Element {
+  [element] = @named(name, group)[..] else panic("{group} has one {name}")
+  element
+}
+
+type Shape = thick | thin
+
+// Returns none unless it's one of the two rhombuses, with the side that was entered.
+fn Sheet.shape_of(self, corners: [Spot]) -> Shape? {
+  if corners.size != 4 { return none }
+  for i, corner in corners {
+    if not (corners[(i + 1) % 4] - corner).length().is_near(@job.side, @slack()) { return none }
+  }
+
+  // A rhombus has the area of a square times the sine of its angle.
+  degrees = (polygon.area(corners) / (@job.side * @job.side)).asin().to_degrees()
+  if degrees.is_near(72.0, 1.5) {
+    :thick
+  } else if degrees.is_near(36.0, 0.5) {
+    :thin
+  } else {
+    none
+  }
+}
+
+// What the key says that a color means.
+data Swatch { color: Text, shape: Shape, is_whole: Bool, count: Int }
+
+fn Sheet.swatches(self) -> List<Swatch> {
+  @named("polygon", "key").map(swatch => {
+    corners = swatch.points()
+    (width, height) = ((corners[2] - corners[0]).length(), (corners[3] - corners[1]).length())
+    label = @named("text", "key").min_by(text => (text.anchor() - swatch.origin).length())
+      else panic("the key has words")
+    [count, fit] = label.words.words().list() else panic("a swatch has a count beside it")
+    expect fit == "whole" or fit == "cut"
+    Swatch {
+      color: swatch.get("fill"),
+      shape: if height > width / 2.0 { :thick } else { :thin },
+      is_whole: fit == "whole",
+      count: count.to_int() else panic("a count is a number"),
+    }
+  })
+}
+
+// The tiles and pieces on the floor that have this color.
+fn Sheet.filled(self, color: Str) -> List<Element> {
+  @elements.filter(element => {
+    element.name == "polygon" and element.group != "key" and element.get("fill") == color
+  })
+}
+
+// The whole tiles, and the cut ones as they were before they were cut.
+fn Sheet.rhombuses(self) -> List<Polygon> {
+  whole = @swatches().filter(swatch => swatch.is_whole).flat_map(swatch => @filled(swatch.color))
+  (whole + @named("polygon", "offcuts")).map(shape => @outline(shape))
+}
+
+fn Sheet.tiles_and_pieces(self) -> List<Element> {
+  @swatches().flat_map(swatch => @filled(swatch.color))
+}
+
+test "the walls are the outline that was entered, to scale and not mirrored" (entry: Entry) {
+  sheet = entry.sheet()
+  walls = sheet.only("polygon", "walls")
+  entered = corners_of(sheet.job)
+  expect walls.is_line() and walls.points().size == entered.size
+  for i, corner in sheet.outline(walls) { expect sheet.is_at(corner, entered[i]) }
+
+  // A wall's line would hide a fine sliver if it were on top.
+  expect sheet.tiles_and_pieces().all(shape => shape.order > walls.order)
+}
+
+test "the heading and every tile have the side that was entered" (entry: Entry) {
+  sheet = entry.sheet()
+  tenths = if entry.side % 10 == 0 { "" } else { ".{entry.side % 10}" }
+  heading = "Tiles of side {entry.side / 10}{tenths} mm. "
+  expect sheet.named("text", "").any(text => text.words.starts_with(heading))
+  expect sheet.rhombuses().all(corners => sheet.shape_of(corners) is not none)
+}
+
+test "a whole tile has the color that the key gives it, and is counted there" (entry: Entry) {
+  sheet = entry.sheet()
+  swatches = sheet.swatches()
+  expect Set.of(swatches.map(swatch => swatch.color)).size == 4
+  expect Set.of(swatches.map(swatch => (swatch.shape, swatch.is_whole))).size == 4
+  for swatch in swatches.filter(swatch => swatch.is_whole) {
+    shapes = sheet.filled(swatch.color)
+    expect shapes.size == swatch.count
+    expect shapes.all(shape => sheet.shape_of(sheet.outline(shape)) == swatch.shape)
+
+    // The cut tiles of its shape are paler.
+    expect swatches.any(
+      cut => cut.shape == swatch.shape and brightness(cut.color) > brightness(swatch.color)
+    )
+  }
+}
+
+test "a cut tile has its color and its count too, and an outlined offcut" (entry: Entry) {
+  sheet = entry.sheet()
+  offcuts = sheet.named("polygon", "offcuts")
+  expect offcuts.all(offcut => offcut.is_line() and offcut.get("clip-path") == "")
+  for swatch in sheet.swatches().filter(swatch => not swatch.is_whole) {
+    uncut = offcuts
+      .map(offcut => sheet.outline(offcut))
+      .filter(corners => sheet.shape_of(corners) == swatch.shape)
+    cut = sheet.filled(swatch.color).group_by(piece => piece.parent).values()
+    expect cut.size == swatch.count and uncut.size == swatch.count
+    for i, pieces in cut {
+      expect pieces.all(piece => sheet.outline(piece).all(spot => sheet.is_on(spot, uncut[i])))
+    }
+  }
+}
+
+test "a spot in the room is under one tile or piece, and one outside isn't" (entry: Entry) {
+  sheet = entry.sheet()
+  room = corners_of(sheet.job)
+  shapes = sheet.tiles_and_pieces()
+  expect shapes.all(shape => brightness(shape.get("stroke")) < 400)
+  expect shapes.all(shape => shape.number("stroke-width") >= 0.1)
+
+  outlines = shapes.map(shape => sheet.outline(shape))
+  for corners in sheet.rhombuses() {
+    for corner in corners {
+      spot = corner.mix(polygon.middle(corners), 0.4)
+      if polygon.outline_is_within(room, sheet.slack(), spot) { continue }
+      expected = if polygon.contains(room, spot) { 1 } else { 0 }
+      expect outlines.count(outline => polygon.contains(outline, spot)) == expected
+    }
+  }
+}
+
+test "the floor is on the page, between the heading and the key" (entry: Entry) {
+  sheet = entry.sheet()
+  [left, top, width, height] = numbers_in(sheet.elements[0].get("viewBox"))[..] else panic("a box")
+  expect left == 0.0 and top == 0.0
+  heading = sheet.named("text", "").map(text => text.anchor())
+  key = sheet.named("text", "key").map(text => text.anchor())
+  corners = (sheet.tiles_and_pieces() + sheet.named("polygon", "offcuts")).flat_map(s => s.points())
+  expect (heading + key + corners).all(spot => 0.0 < spot.x < width and 0.0 < spot.y < height)
+  for corner in corners {
+    expect heading.all(spot => spot.y < corner.y) and key.all(spot => spot.y > corner.y + 20.0)
+  }
+}
