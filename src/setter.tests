@@ -214,3 +214,130 @@ test "the floor is on the page, between the heading and the key" (entry: Entry) 
     expect heading.all(spot => spot.y < corner.y) and key.all(spot => spot.y > corner.y + 20.0)
   }
 }
+
+data DrawnArc { color: Text, center: Spot, from: Spot, middle: Spot, to: Spot }
+
+// Works out an arc's circle by SVG's rules. Two circles of its radius pass through its ends, and
+// its two flags choose between them.
+fn Sheet.arc(self, path: Element) -> DrawnArc {
+  [x1, y1, radius, radius_y, _, large, sweep, x2, y2] =
+    numbers_in(path.get("d"))[..] else panic("it's one arc")
+  expect path.get("d").starts_with("M") and path.get("d").contains(" A") and radius == radius_y
+
+  (from, to) = (path.origin + vec2(x1, y1), path.origin + vec2(x2, y2))
+  chord = to - from
+  toward_center = vec2(-chord.y, chord.x).scale(1.0 / chord.length())
+  depth = (radius * radius - chord.length_squared() / 4.0).sqrt()
+  center = from.mix(to, 0.5) + toward_center.scale(if large == sweep { -depth } else { depth })
+  middle = center + toward_center.scale(if sweep == 1.0 { -radius } else { radius })
+  DrawnArc {
+    color: path.get("stroke"),
+    center: @measure(center),
+    from: @measure(from),
+    middle: @measure(middle),
+    to: @measure(to),
+  }
+}
+
+fn Sheet.arc_paths(self) -> List<Element> {
+  @named("path", "gold-arcs") + @named("path", "blue-arcs")
+}
+
+// The corner of a tile that an arc curves around, on its way from one side to the next.
+fn Sheet.corner_inside(self, arc: DrawnArc, corners: [Spot]) -> Int? {
+  // A short chord magnifies the rounding of an arc's ends.
+  at = try corners.find_where(corner => (corner - arc.center).length() <= 3.0 * @slack())
+  sides = [(at + 1) % 4, (at + 3) % 4].map(next => [corners[at], corners[next]])
+  joins_them = sides.all(side => @is_on(arc.from, side) != @is_on(arc.to, side))
+  if joins_them { at } else { none }
+}
+
+test "each tile has an arc of each color, around opposite corners" (entry: Entry) {
+  sheet = entry.sheet()
+  arcs = sheet.arc_paths().map(path => sheet.arc(path))
+  rhombuses = sheet.rhombuses()
+  expect arcs.size == 2 * rhombuses.size
+  for corners in rhombuses {
+    inside = arcs.filter(arc => polygon.contains(corners, arc.middle))
+    expect inside.size == 2 and inside[0].color != inside[1].color
+
+    around = inside.filter_map(arc => sheet.corner_inside(arc, corners))
+    expect around.size == 2 and (around[0] - around[1]).abs() == 2
+  }
+}
+
+test "an arc that ends in the room carries on in the same color" (entry: Entry) {
+  sheet = entry.sheet()
+  room = corners_of(sheet.job)
+  ends = sheet.arc_paths()
+    .map(path => sheet.arc(path))
+    .flat_map(arc => [(arc.from, arc.color), (arc.to, arc.color)].map(end => end))
+
+  for (spot, color) in ends {
+    if not polygon.contains(room, spot) or polygon.outline_is_within(room, sheet.slack(), spot) {
+      continue
+    }
+
+    expect ends.filter(end => sheet.is_at(end.0, spot)).map(end => end.1) == [color, color]
+  }
+}
+
+test "the arcs show on top of the tiles, as far as the walls" (entry: Entry) {
+  sheet = entry.sheet()
+  clip = sheet.only("polygon", "room")
+  expect sheet.elements[clip.parent].name == "clipPath"
+  expect clip.points() == sheet.only("polygon", "walls").points()
+
+  last_tile = sheet.tiles_and_pieces().map(shape => shape.order).max() else panic("there are tiles")
+  for path in sheet.arc_paths() {
+    expect path.is_line() and path.order > last_tile and path.get("clip-path") == "url(#room)"
+    expect path.number("stroke-width") < 0.1 * sheet.job.side * sheet.scale
+  }
+}
+
+fn Sheet.slivers(self) -> List<Element> { @filled(@only("path", "key").get("fill")) }
+
+test "just the pieces under the given share are in the slivers' color" (entry: Entry) {
+  sheet = entry.sheet()
+  slivers = sheet.slivers()
+  rule = "{slivers.size} (pieces under {entry.sliver_percent}% of a tile)"
+  expect sheet.named("text", "key").any(text => text.words == rule)
+
+  var marked = 0
+  for swatch in sheet.swatches().filter(swatch => not swatch.is_whole) {
+    sine = if swatch.shape == :thick { 0.9510565163 } else { 0.5877852523 }
+    for piece in sheet.filled(swatch.color) {
+      percent = 100.0 * polygon.area(sheet.outline(piece)) / (sine * sheet.job.side.powi(2))
+      is_marked = slivers.any(sliver => {
+        sliver.get("points") == piece.get("points") and sliver.order > piece.order
+      })
+
+      if is_marked { marked += 1 }
+
+      // The page's rounding can carry a piece across the limit.
+      if not percent.is_near(F64(entry.sliver_percent), 0.5) {
+        expect is_marked == (percent < F64(entry.sliver_percent))
+      }
+    }
+  }
+
+  expect marked == slivers.size
+}
+
+test "each sliver has a ring around its middle, and nothing else has" (entry: Entry) {
+  sheet = entry.sheet()
+  color = sheet.only("circle", "key").get("stroke")
+  rings = sheet.elements
+    .filter(ring => ring.get("stroke") == color and ring.name == "circle")
+    .filter(ring => ring.group != "key")
+  slivers = sheet.slivers()
+  expect rings.size == slivers.size
+  for i, sliver in slivers {
+    ring = rings[i]
+    expect sheet.is_at(sheet.measure(ring.anchor()), polygon.middle(sheet.outline(sliver)))
+
+    // It's large enough to notice, and small enough to point at one tile.
+    expect 0.2 < ring.number("r") / sheet.scale / sheet.job.side < 0.5
+    expect ring.is_line() and ring.order > sliver.order and ring.get("clip-path") == ""
+  }
+}
