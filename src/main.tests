@@ -37,6 +37,21 @@ test "the plan is printed, or saved with --out" with scenarios {
   })
 }
 
+// This ties the command to the plans that setter.tests measures.
+test "the plan and the report are of the same floor, for the options given" with scenarios {
+  job = Job { room: Room.read(hall), side: 304.8, sliver_percent: 35 }
+  choice = search.choose(job, search.positions(9, 6))
+  printed = CommandResult {
+    stdout: plan.svg(job, choice, seed: 9),
+    stderr: summary.report(job, choice, seed: 9) + "\n",
+  }
+
+  expect printed.stderr.lines()[5..].all(line => printed.stdout.contains(line))
+  with_tool(() => {
+    expect run_command("hall.txt -s 304.8 --sliver 35 --seed 9 --tries 6") == printed
+  })
+}
+
 test "the plan never replaces the outline" with scenarios {
   with_tool(() => {
     expect run_command("hall.txt -s 200 -o ./hall.txt").exit_code == 2

@@ -341,3 +341,98 @@ test "each sliver has a ring around its middle, and nothing else has" (entry: En
     expect ring.is_line() and ring.order > sliver.order and ring.get("clip-path") == ""
   }
 }
+
+// Follows the directions under the heading, and returns where they put O and A.
+fn Sheet.follow_directions(self) -> (Spot, Spot)? {
+  line = try @named("text", "start").first_where(text => text.words.starts_with("Start at A, "))
+  [across, up, x, y, ..] = numbers_in(line.words)[..] else panic("it has four numbers")
+  is_right = line.words.contains(" mm right and ")
+  is_up = line.words.contains(" up from O")
+  expect is_right != line.words.contains(" mm left and ")
+  expect is_up != line.words.contains(" down from O")
+  (
+    vec2(x, y),
+    vec2(if is_right { x + across } else { x - across }, if is_up { y + up } else { y - up }),
+  )
+}
+
+// Returns where the dot with this letter is.
+fn Sheet.mark(self, letter: Str) -> Spot {
+  [label] = @named("text", "start").filter(text => text.words == letter)[..] else panic("one mark")
+  dot = @named("circle", "start").first_where(dot => dot.parent == label.parent) else panic("a dot")
+  expect dot.number("r") >= 2.0 and brightness(dot.get("fill")) < 400
+  expect (label.anchor() - dot.anchor()).length() < 40.0
+  expect @tiles_and_pieces().all(shape => shape.order < dot.order)
+  @measure(dot.anchor())
+}
+
+// The left ends of the tiles' edges that run along the x axis.
+fn Sheet.level_edges(self) -> List<Spot> {
+  @rhombuses().flat_map(corners => {
+    corners.filter(left => corners.any(right => @is_at(right, left + vec2(@job.side, 0.0))))
+  })
+}
+
+test "A and O are marked where the directions put them" (entry: Entry) {
+  sheet = entry.sheet()
+  (o, a) = sheet.follow_directions() else {
+    expect sheet.elements.all(element => element.group != "start")
+    return
+  }
+
+  expect o == corners_of(sheet.job)[0] and sheet.is_at(sheet.mark("O"), o)
+
+  // The directions are rounded to whole millimeters.
+  expect (sheet.mark("A") - a).max_abs_component() <= 0.5 + sheet.slack()
+}
+
+test "A begins the level edge in the room that's nearest to its middle" (entry: Entry) {
+  sheet = entry.sheet()
+  room = corners_of(sheet.job)
+  inside = sheet.level_edges().filter(spot => {
+    polygon.contains(room, spot) and not polygon.outline_is_within(room, sheet.slack(), spot)
+  })
+
+  if sheet.follow_directions() is none {
+    expect inside.is_empty()
+    return
+  }
+
+  a = sheet.mark("A")
+  middle = polygon.middle(room)
+  expect sheet.is_on(a, room) and sheet.level_edges().any(spot => sheet.is_at(spot, a))
+  expect inside.all(spot => (spot - middle).length() > (a - middle).length() - 2.0 * sheet.slack())
+}
+
+test "the chalk line runs through A from wall to wall, along the x axis" (entry: Entry) {
+  sheet = entry.sheet()
+  (_, a) = sheet.follow_directions() else return
+  line = sheet.only("path", "start")
+  [left, y, right] = numbers_in(line.get("d"))[..] else panic("it's one line")
+  expect line.get("d").starts_with("M") and line.get("d").contains(" H")
+
+  (from, to) =
+    (sheet.measure(line.origin + vec2(left, y)), sheet.measure(line.origin + vec2(right, y)))
+  expect from.y.is_near(a.y, 0.5 + sheet.slack())
+  expect corners_of(sheet.job).all(corner => from.x <= corner.x <= to.x)
+  expect brightness(line.get("stroke")) < 400 and line.number("stroke-width") >= 1.0
+  expect line.get("stroke-dasharray") != "" and line.get("clip-path") == "url(#room)"
+  expect sheet.tiles_and_pieces().all(shape => shape.order < line.order)
+}
+
+test "a length is written along the wall that has it, outside the room" (entry: Entry) {
+  sheet = entry.sheet()
+  room = corners_of(sheet.job)
+  walls = List.filled_by(room.size, i => (room[i], room[(i + 1) % room.size]))
+  labels = sheet.named("text", "wall-lengths")
+  expect labels.size >= 2
+  for label in labels {
+    at = sheet.measure(label.origin)
+    (from, to) = walls.min_by(wall => (wall.0.mix(wall.1, 0.5) - at).length()) else panic("a wall")
+    expect label.words == "{(to - from).length().round()} mm"
+    expect not polygon.contains(room, at) and (from.mix(to, 0.5) - at).length() * sheet.scale < 30.0
+
+    angle = label.degrees.to_radians()
+    expect vec2(angle.cos(), -angle.sin()).cross(to - from).abs() < 0.01 * (to - from).length()
+  }
+}
