@@ -2,7 +2,9 @@
 //
 // Subdividing a half also enlarges it by the golden ratio. So the legs of every half are one step
 // long, at any level, and all corners have whole-number coordinates.
+import ./exact
 import ./lattice { Direction, Point, step, turn }
+import ./penrose { Triangle }
 
 part proofs/halves
 
@@ -29,8 +31,25 @@ fn Half.direction(self, tenths: Int) -> Direction {
 pub fn Half.gold_corner(self) -> Point { @apex.plus(step(@toward_gold)) }
 pub fn Half.blue_corner(self) -> Point { @apex.plus(step(@direction(@kind.apex_angle))) }
 
+// The textbook's triangle that this half stands for.
+pub spec fn Half.triangle(self) -> Triangle {
+  apex = exact.place(@apex)
+  Triangle {
+    kind: @kind,
+    apex,
+    gold: apex.plus(exact.place(step(@toward_gold))),
+    blue: apex.plus(exact.place(step(@direction(@kind.apex_angle)))),
+    is_mirrored: @is_mirrored,
+  }
+}
+
+pub spec fn Half.is_in_level(self, level: Int) -> Bool { penrose.level(level).has(@triangle()) }
+
 // Returns the halves that fill this one, once it's been inflated about the origin.
 pub fn Half.subdivided(self) -> List<Half> {
+  claim result.size == @triangle().children().size
+  claim every n, child in result { child.triangle() == @triangle().children()[n] }
+
   gold = @gold_corner().inflated()
   match @kind {
     :thin => {

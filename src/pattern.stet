@@ -3,6 +3,7 @@ import math { pi }
 import vectors { Vec2 }
 import ./halves { Edge, Half }
 import ./lattice { golden_ratio, turn }
+import ./penrose
 import ./tiles { Tile }
 
 // A round part of the plane, in units of one tile's side.
@@ -21,6 +22,8 @@ fn Pending.bounds(self) -> Disc {
 
 // Ten thin halves around the origin. Each is the mirror image of the next, so their legs match.
 fn wheel() -> List<Half> {
+  claim result.size == 10, every n in 0..10 { result[n].triangle() == penrose.spoke(n) }
+
   List.filled_by(10, spoke => Half {
     kind: :thin,
     apex: lattice.origin,
@@ -41,13 +44,23 @@ fn levels_to_cover(reach: F64) -> Int {
 // Returns every tile that touches a region, each once, and some that are close to it. The region is
 // within `reach` of the origin, and `touches` has to be true of any disc that touches it.
 pub fn tiles_over(reach: F64, touches: fn(Disc) -> Bool) -> List<Tile> {
+  claim every tile in result { tile.is_in_level(levels_to_cover(reach)) }
+
   levels = levels_to_cover(reach)
   var pending = wheel().map(half => Pending { half, levels })
   var unjoined = Map<Edge, Half>(), found = List<Tile>()
   while pending.pop() is some(next) {
+    invariant every each in pending {
+      0 <= each.levels <= levels and each.half.is_in_level(levels - each.levels)
+    }
+
+    invariant every _, half in unjoined { half.is_in_level(levels) }
+    invariant every tile in found { tile.is_in_level(levels) }
+
     if not touches(next.bounds()) { continue }
 
     if next.levels > 0 {
+      proof penrose.has_every_child(levels - next.levels, next.half.triangle())
       for half in next.half.subdivided() { pending.push(Pending { half, levels: next.levels - 1 }) }
     } else if unjoined.swap_remove(next.half.base().facing()) is some(other) {
       found.push(Tile.join(next.half, other))

@@ -18,6 +18,10 @@ pub fn Tile.join(one: Half, other: Half) -> Tile {
 
 pub fn Tile.kind(self) -> Kind { @left.kind }
 
+pub spec fn Tile.is_in_level(self, level: Int) -> Bool {
+  @left.is_in_level(level) and @right.is_in_level(level)
+}
+
 // The corners go counterclockwise.
 pub fn Tile.corners(self) -> [Point; 4] {
   [@left.apex, @left.gold_corner(), @right.apex, @left.blue_corner()]
