@@ -6,8 +6,6 @@ import ./exact
 import ./lattice { Direction, Point, step, turn }
 import ./penrose { Triangle }
 
-part proofs/halves
-
 // A half's angle between its legs is in tenths of a full turn.
 pub table Kind | apex_angle: Int {
   thick        | 3

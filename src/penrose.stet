@@ -6,6 +6,8 @@ import ./exact { Place }
 import ./halves { Kind, Mark }
 import ./lattice { Direction, step }
 
+part proofs/no_gaps
+
 pub spec data Triangle { kind: Kind, apex: Place, gold: Place, blue: Place, is_mirrored: Bool }
 
 // The same as an Edge, with no limit on where it is.
@@ -35,6 +37,24 @@ pub spec fn Triangle.has(self, border: Border) -> Bool {
 
 // Where an inflated border is divided in the golden ratio. Its longer part comes first.
 spec fn Border.cut(self) -> Place { @from.inflated().plus(@to.minus(@from)) }
+
+// The borders that subdividing makes of this one.
+spec fn Border.pieces(self) -> [Border] {
+  (from, cut, to) = (@from.inflated(), @cut(), @to.inflated())
+  (forward, backward) = (@is_on_left, not @is_on_left)
+  match @mark {
+    :blue => [Border { mark: :thick_base, from: to, to: from, is_on_left: backward }]
+    :thin_base => [Border { mark: :blue, from: to, to: from, is_on_left: backward }]
+    :gold => [
+      Border { mark: :blue, from: cut, to: from, is_on_left: backward },
+      Border { mark: :thin_base, from: cut, to, is_on_left: forward },
+    ]
+    :thick_base => [
+      Border { mark: :thick_base, from: cut, to: from, is_on_left: backward },
+      Border { mark: :gold, from: to, to: cut, is_on_left: backward },
+    ]
+  }
+}
 
 // Robinson's rule for cutting up an inflated triangle.
 pub spec fn Triangle.children(self) -> [Triangle] {
@@ -75,4 +95,36 @@ pub proof fn has_every_child(times: Int, parent: Triangle) {
   require times >= 0, level(times).has(parent)
 
   claim every child in parent.children() { level(times + 1).has(child) }
+}
+
+// The borders around the outside of a level.
+pub spec fn rim(times: Int) -> [Border] {
+  if times <= 0 { return level(0).map(triangle => triangle.base()) }
+  rim(times - 1).flat_map(border => border.pieces())
+}
+
+pub spec fn Border.is_matched_in(self, times: Int) -> Bool {
+  rim(times).has(self) or level(times).any(other => other.has(@facing()))
+}
+
+// At every level, each border inside the rim has a triangle across it, with the same ends and mark.
+pub proof fn has_no_gap(times: Int, triangle: Triangle, border: Border) {
+  require times >= 0, level(times).has(triangle), triangle.has(border)
+  decreases times
+
+  claim border.is_matched_in(times)
+
+  if times == 0 {
+    spokes_match(triangle, border)
+  } else if level(times - 1).first_where(parent => parent.children().has(triangle))
+      is some(parent) {
+    children_match_each_other(parent, triangle, border)
+    has_every_child(times - 1, parent)
+    if [parent.gold_leg(), parent.blue_leg(), parent.base()].first_where(
+      whole => whole.pieces().has(border)
+    ) is some(whole) {
+      has_no_gap(times - 1, parent, whole)
+      pieces_stay_matched(times - 1, whole, border)
+    }
+  }
 }
