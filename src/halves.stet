@@ -4,7 +4,7 @@
 // long, at any level, and all corners have whole-number coordinates.
 import ./exact
 import ./lattice { Direction, Point, step, turn }
-import ./penrose { Triangle }
+import ./penrose { Border, Triangle }
 
 // A half's angle between its legs is in tenths of a full turn.
 pub table Kind | apex_angle: Int {
@@ -85,10 +85,16 @@ pub data Edge {
   is_on_left: Bool,  // which side of the edge its half is on
 }
 
+pub spec fn Edge.border(self) -> Border {
+  Border { mark: @mark, from: exact.place(@from), to: exact.place(@to), is_on_left: @is_on_left }
+}
+
 // Returns the edge that a half on the other side has to have.
 pub fn Edge.facing(self) -> Edge { Edge { ..self, is_on_left: not @is_on_left } }
 
 pub fn Half.gold_leg(self) -> Edge {
+  claim result.border() == @triangle().gold_leg()
+
   match @kind {
     :thin => Edge { mark: :gold, from: @apex, to: @gold_corner(), is_on_left: not @is_mirrored }
     :thick => Edge { mark: :gold, from: @gold_corner(), to: @apex, is_on_left: @is_mirrored }
@@ -96,14 +102,24 @@ pub fn Half.gold_leg(self) -> Edge {
 }
 
 pub fn Half.blue_leg(self) -> Edge {
+  claim result.border() == @triangle().blue_leg()
+
   Edge { mark: :blue, from: @apex, to: @blue_corner(), is_on_left: @is_mirrored }
 }
 
 pub fn Half.base(self) -> Edge {
+  claim result.border() == @triangle().base()
+
   mark: Mark = if @kind == :thick { :thick_base } else { :thin_base }
   Edge { mark, from: @gold_corner(), to: @blue_corner(), is_on_left: not @is_mirrored }
 }
 
 pub fn Half.has_edge(self, edge: Edge) -> Bool {
   edge == @gold_leg() or edge == @blue_leg() or edge == @base()
+}
+
+pub proof fn is_fixed_by_its_base(one: Half, other: Half) {
+  require one.triangle().base() == other.triangle().base()
+
+  claim one.triangle() == other.triangle()
 }

@@ -3,8 +3,10 @@ import math { pi }
 import vectors { Vec2 }
 import ./halves { Edge, Half }
 import ./lattice { golden_ratio, turn }
-import ./penrose
+import ./penrose { Triangle }
 import ./tiles { Tile }
+
+part proofs/pattern
 
 // A round part of the plane, in units of one tile's side.
 pub data Disc { center: Vec2<F64>, radius: F64 }
@@ -41,34 +43,123 @@ fn levels_to_cover(reach: F64) -> Int {
   levels
 }
 
+spec fn Pending.leads_to(self, half: Triangle) -> Bool { @half.triangle().leads_to(half, @levels) }
+
+// Adds this half's children to the list.
+fn Pending.subdivide(self, edit pending: List<Pending>) {
+  require @levels > 0
+
+  claim every half: Triangle {
+    if @leads_to(half) or (old pending).any(each => each.leads_to(half)) {
+      pending.any(each => each.leads_to(half))
+    }
+  }
+
+  claim every each in pending {
+    (old pending).has(each)
+      or (each.levels == @levels - 1 and @half.triangle().children().has(each.half.triangle()))
+  }
+
+  children = @half.subdivided()
+  for i, half in children {
+    invariant pending
+      == old pending + children[..i].map(each => Pending { half: each, levels: @levels - 1 })
+
+    pending.push(Pending { half, levels: @levels - 1 })
+  }
+
+  prove every i, child in @half.triangle().children() {
+    pending[(old pending).size + i].half.triangle() == child
+  }
+}
+
+// Whether `touches` is false of the bounds of this half, or of a larger one that it comes from.
+spec fn is_refused(half: Triangle, touches: fn(Disc) -> Bool) -> Bool {
+  any larger: Pending {
+    larger.levels >= 0 and larger.leads_to(half) and not touches(larger.bounds())
+  }
+}
+
+// Whether this half's tile lies across the wheel's rim, or has a half that's refused.
+pub spec fn is_left_out(half: Triangle, levels: Int, touches: fn(Disc) -> Bool) -> Bool {
+  penrose.rim(levels).has(half.base())
+    or is_refused(half, touches)
+    or penrose.level(levels)
+      .any(other => other.base() == half.base().facing() and is_refused(other, touches))
+}
+
+// Pairs halves into tiles. A half waits under its base until the one across that base comes.
+type Joiner { unjoined: Map<Edge, Half> = Map(), found: List<Tile> = [] }
+  claim every base, half in @unjoined {
+    base.border() == half.triangle().base() and not @unjoined.has(base.facing())
+  }
+
+spec fn Joiner.has(self, half: Triangle) -> Bool {
+  @found.any(tile => tile.has_half(half)) or any _, each in @unjoined { each.triangle() == half }
+}
+
+fn Joiner.add(edit self, half: Half) {
+  claim every each: Triangle {
+    @has(each) == (each == half.triangle() or (old self).has(each))
+  }
+
+  base = half.base()
+  if @unjoined.swap_remove(base.facing()) is some(other) {
+    @found.push(Tile.join(half, other))
+  } else {
+    proof if @unjoined.get(base) is some(same) { halves.is_fixed_by_its_base(same, half) }
+    @unjoined[base] = half
+  }
+}
+
 // Returns every tile that touches a region, each once, and some that are close to it. The region is
 // within `reach` of the origin, and `touches` has to be true of any disc that touches it.
 pub fn tiles_over(reach: F64, touches: fn(Disc) -> Bool) -> List<Tile> {
-  claim every tile in result { tile.is_in_level(levels_to_cover(reach)) }
+  spec level = levels_to_cover(reach)
+  claim every tile in result { tile.is_in_level(level) }
+  claim every half in penrose.level(level) {
+    result.any(tile => tile.has_half(half)) or is_left_out(half, level, touches)
+  }
 
   levels = levels_to_cover(reach)
-  var pending = wheel().map(half => Pending { half, levels })
-  var unjoined = Map<Edge, Half>(), found = List<Tile>()
+  var pending = wheel().map(half => Pending { half, levels }), joiner = Joiner {}
+  prove every half in penrose.level(levels) { pending.any(each => each.leads_to(half)) } by {
+    penrose.has_an_ancestor(half, 0, levels)
+  }
+
   while pending.pop() is some(next) {
     invariant every each in pending {
       0 <= each.levels <= levels and each.half.is_in_level(levels - each.levels)
     }
 
-    invariant every _, half in unjoined { half.is_in_level(levels) }
-    invariant every tile in found { tile.is_in_level(levels) }
+    invariant every half: Triangle {
+      if joiner.has(half) { penrose.level(levels).has(half) }
+    }
+
+    invariant every half in penrose.level(levels) {
+      is_refused(half, touches) or pending.any(each => each.leads_to(half)) or joiner.has(half)
+    }
 
     if not touches(next.bounds()) { continue }
 
     if next.levels > 0 {
       proof penrose.has_every_child(levels - next.levels, next.half.triangle())
-      for half in next.half.subdivided() { pending.push(Pending { half, levels: next.levels - 1 }) }
-    } else if unjoined.swap_remove(next.half.base().facing()) is some(other) {
-      found.push(Tile.join(next.half, other))
+      next.subdivide(edit pending)
     } else {
-      unjoined[next.half.base()] = next.half
+      joiner.add(next.half)
+    }
+  }
+
+  prove every half in penrose.level(levels) {
+    joiner.found.any(tile => tile.has_half(half)) or is_left_out(half, levels, touches)
+  } by {
+    penrose.has_no_gap(levels, half, half.base())
+    if penrose.level(levels).first_where(each => each.has(half.base().facing())) is some(other) {
+      prove other.base() == half.base().facing()
+      if joiner.has(half) and joiner.has(other) { both_halves_make_a_tile(joiner, half, other) }
     }
   }
 
   // The halves that are left belong to tiles that don't touch the region.
-  found
+  take joiner.found
 }

@@ -39,6 +39,28 @@ test "each edge has one tile on each side, and their marks match" (x: i16, y: i1
   }
 }
 
+// The claims let a tile be left out once these bounds are refused, so they mustn't be too small.
+test "a half's bounds hold all of every tile that it leads to" {
+  start = Half {
+    kind: each(halves.Kind.all),
+    apex: Point { a: 3, b: -1, c: 4, d: 2 },
+    toward_gold: each(0, 3, 7),
+    is_mirrored: each(false, true),
+  }
+
+  var made: List<Half> = [start]
+  for levels in 0..7 {
+    bounds = Pending { half: start, levels }.bounds()
+    for half in made {
+      other_apex = half.gold_corner().plus(half.blue_corner()).minus(half.apex)
+      corners = [half.apex, half.gold_corner(), other_apex, half.blue_corner()]
+      expect corners.all(corner => bounds.holds(corner))
+    }
+
+    made = made.flat_map(half => half.subdivided())
+  }
+}
+
 test "any spot is under exactly one tile" (x: i32, y: i32) {
   spot = vec2(F64(x) / 997.0 + 0.0123, F64(y) / 991.0 + 0.0456)
   expect tiles_in(Disc { center: spot, radius: 0.0 }).count(tile => tile.covers(spot)) == 1

@@ -97,6 +97,30 @@ pub proof fn has_every_child(times: Int, parent: Triangle) {
   claim every child in parent.children() { level(times + 1).has(child) }
 }
 
+// Whether subdividing this triangle so many times makes the other.
+pub spec fn Triangle.leads_to(self, other: Triangle, times: Int) -> Bool {
+  decreases times
+
+  if times <= 0 { return self == other }
+  @children().any(child => child.leads_to(other, times - 1))
+}
+
+pub proof fn has_an_ancestor(triangle: Triangle, first: Int, times: Int) {
+  require first >= 0, times >= 0, level(first + times).has(triangle)
+  decreases times
+
+  claim level(first).any(ancestor => ancestor.leads_to(triangle, times))
+
+  if times > 0 {
+    has_an_ancestor(triangle, first + 1, times - 1)
+    if level(first + 1).first_where(each => each.leads_to(triangle, times - 1)) is some(child) {
+      if level(first).first_where(parent => parent.children().has(child)) is some(parent) {
+        prove parent.leads_to(triangle, times)
+      }
+    }
+  }
+}
+
 // The borders around the outside of a level.
 pub spec fn rim(times: Int) -> [Border] {
   if times <= 0 { return level(0).map(triangle => triangle.base()) }

@@ -1,6 +1,7 @@
 // Whole rhombuses, and the arcs that are drawn on them.
 import ./halves { Edge, Half, Kind }
 import ./lattice { Direction, Point, step }
+import ./penrose { Triangle }
 import ./polygon { Spot }
 
 // Two halves that face each other across their base.
@@ -17,6 +18,10 @@ pub fn Tile.join(one: Half, other: Half) -> Tile {
 }
 
 pub fn Tile.kind(self) -> Kind { @left.kind }
+
+pub spec fn Tile.has_half(self, half: Triangle) -> Bool {
+  half == @left.triangle() or half == @right.triangle()
+}
 
 pub spec fn Tile.is_in_level(self, level: Int) -> Bool {
   @left.is_in_level(level) and @right.is_in_level(level)
@@ -70,6 +75,16 @@ pub proof fn is_a_rhombus(tile: Tile) {
     and corners[2].minus(corners[1]) == step(second)
 }
 
+pub proof fn has_both_halves(tile: Tile, one: Triangle, other: Half) {
+  require tile.has_half(one), one.base() == other.triangle().base().facing()
+
+  claim tile.has_half(other.triangle())
+
+  prove tile.left.triangle().base() == tile.right.triangle().base().facing()
+
+  halves.is_fixed_by_its_base(other, if other.is_mirrored { tile.right } else { tile.left })
+}
+
 // Whether an arc of this color ends on the edge, three quarters of the way along it.
 fn Tile.has_arc_across(self, edge: Edge, color: Color) -> Bool {
   crossing = edge.from.plus(edge.to.times(3))
@@ -82,4 +97,13 @@ pub proof fn arcs_continue(one: Tile, other: Tile, edge: Edge) {
 
   claim (one.has_arc_across(edge, :gold) and other.has_arc_across(edge, :gold))
     or (one.has_arc_across(edge, :blue) and other.has_arc_across(edge, :blue))
+
+  has_the_marked_arc(one, edge)
+  has_the_marked_arc(other, edge.facing())
+}
+
+proof fn has_the_marked_arc(tile: Tile, edge: Edge) {
+  require tile.edges().has(edge)
+
+  claim tile.has_arc_across(edge, if edge.mark == :gold { :gold } else { :blue })
 }
