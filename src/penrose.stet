@@ -2,11 +2,11 @@
 //
 // The code works out only the halves near a room, in 64 bits, by turning directions. Here each
 // level has all of its triangles, and they're cut at points of their sides.
-import ./exact { Place }
+import ./exact { Number, Place, whole }
 import ./halves { Kind, Mark }
 import ./lattice { Direction, step }
 
-part proofs/no_gaps
+part proofs/no_gaps, proofs/no_overlaps
 
 pub spec data Triangle { kind: Kind, apex: Place, gold: Place, blue: Place, is_mirrored: Bool }
 
@@ -35,8 +35,7 @@ pub spec fn Triangle.has(self, border: Border) -> Bool {
   border == @gold_leg() or border == @blue_leg() or border == @base()
 }
 
-// Where an inflated border is divided in the golden ratio. Its longer part comes first.
-spec fn Border.cut(self) -> Place { @from.inflated().plus(@to.minus(@from)) }
+spec fn Border.cut(self) -> Place { exact.cut(@from, @to) }
 
 // The borders that subdividing makes of this one.
 spec fn Border.pieces(self) -> [Border] {
@@ -145,10 +144,95 @@ pub proof fn has_no_gap(times: Int, triangle: Triangle, border: Border) {
     children_match_each_other(parent, triangle, border)
     has_every_child(times - 1, parent)
     if [parent.gold_leg(), parent.blue_leg(), parent.base()].first_where(
-      whole => whole.pieces().has(border)
-    ) is some(whole) {
-      has_no_gap(times - 1, parent, whole)
-      pieces_stay_matched(times - 1, whole, border)
+      longer => longer.pieces().has(border)
+    ) is some(longer) {
+      has_no_gap(times - 1, parent, longer)
+      pieces_stay_matched(times - 1, longer, border)
+    }
+  }
+}
+
+// A spot as a mix of a triangle's corners. These are its barycentric coordinates.
+pub spec data Mix { apex: Number, gold: Number, blue: Number }
+
+// The share of this triangle's area that a triangle with these corners has.
+spec fn Triangle.share(self, a: Place, b: Place, c: Place) -> Number {
+  area = if @is_mirrored { exact.area(a, c, b) } else { exact.area(a, b, c) }
+  if @kind == :thick { area.over_phi() } else { area }
+}
+
+pub spec fn Triangle.mix_at(self, spot: Place) -> Mix {
+  Mix {
+    apex: @share(spot, @gold, @blue),
+    gold: @share(spot, @blue, @apex),
+    blue: @share(spot, @apex, @gold),
+  }
+}
+
+pub spec fn Mix.total(self) -> Number { @apex.plus(@gold).plus(@blue) }
+
+pub spec fn Mix.is_inside(self) -> Bool {
+  @apex.sign() >= 0 and @gold.sign() >= 0 and @blue.sign() >= 0
+}
+
+// Its borders and corners count too.
+pub spec fn Triangle.covers(self, spot: Place) -> Bool { @mix_at(spot).is_inside() }
+
+// Where a spot is on a triangle. On a border, it's some share of the way along.
+pub spec type Part = corner(Place) | along(Border, Number) | inside
+
+pub spec fn Triangle.part(self, mix: Mix) -> Part {
+  match (mix.apex == whole(0), mix.gold == whole(0), mix.blue == whole(0)) {
+    (_, true, true) => :corner(@apex)
+    (true, _, true) => :corner(@gold)
+    (true, true, _) => :corner(@blue)
+    (true, _, _) => :along(@base(), mix.blue)
+    (_, true, _) => :along(@blue_leg(), mix.blue)
+    (_, _, true) => :along(@gold_leg(), if @kind == :thin { mix.gold } else { mix.apex })
+    else => :inside
+  }
+}
+
+pub spec fn Part.meets(self, other: Part) -> Bool {
+  match self {
+    :corner(_) => other == self
+    :along(border, share) => other == :along(border.facing(), share)
+    :inside => false
+  }
+}
+
+// If two triangles both cover the spot, then it's a corner of both, or on a border that they share
+// from end to end, with the same mark.
+pub spec fn Triangle.fits_at(self, other: Triangle, spot: Place) -> Bool {
+  self == other
+    or not @covers(spot)
+    or not other.covers(spot)
+    or @part(@mix_at(spot)).meets(other.part(other.mix_at(spot)))
+}
+
+pub proof fn has_no_overlap(times: Int, one: Triangle, other: Triangle, spot: Place) {
+  require times >= 0, level(times).has(one), level(times).has(other)
+  decreases times
+
+  claim one.fits_at(other, spot)
+
+  // So no triangle is flat or inside out, which would make it cover nothing.
+  claim one.mix_at(spot).total() == whole(1)
+
+  if times == 0 {
+    wheel_fits(one, other, spot)
+  } else if level(times - 1).first_where(each => each.children().has(one)) is some(parent) {
+    if level(times - 1).first_where(each => each.children().has(other)) is some(other_parent) {
+      has_no_overlap(times - 1, parent, other_parent, spot.deflated())
+      has_no_overlap(times - 1, other_parent, parent, spot.deflated())
+      prove spot.deflated().inflated() == spot
+      children_fit(
+        parent,
+        parent.children().find(one) else 0,
+        other_parent,
+        other_parent.children().find(other) else 0,
+        spot.deflated(),
+      )
     }
   }
 }
