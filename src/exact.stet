@@ -113,6 +113,12 @@ pub proof fn mirroring_negates_area(a: Place, b: Place, c: Place) {
   unfold area(a, c, b)
 }
 
+pub proof fn turning_keeps_area(a: Place, b: Place, c: Place) {
+  claim area(a, b, c) == area(b, c, a), area(a, b, c) == area(c, a, b)
+
+  unfold area
+}
+
 pub proof fn inflating_scales_area(a: Place, b: Place, c: Place) {
   claim area(a.inflated(), b.inflated(), c.inflated()) == area(a, b, c).times_phi().times_phi()
 

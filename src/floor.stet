@@ -2,8 +2,10 @@
 //
 // The room is moved and scaled to the pattern, so lengths here are in tile sides.
 import vectors { vec2 }
-import ./halves { Kind }
+import ./exact { Place }
+import ./halves { Edge, Kind }
 import ./pattern { Disc }
+import ./penrose
 import ./polygon { Polygon, Spot }
 import ./room { Corner, Room }
 import ./tiles { Tile }
@@ -27,7 +29,46 @@ pub data Piece { outline: Polygon, is_sliver: Bool }
 pub type Fit = whole | cut(List<Piece>)
 
 pub data LaidTile { tile: Tile, fit: Fit }
-pub data Floor { outline: Polygon, tiles: List<LaidTile> }
+
+pub type Floor { pub readonly outline: Polygon, pub readonly tiles: List<LaidTile> }
+  claim any level: Int {
+    every laid in @tiles { laid.tile.is_in_level(level) }
+  }
+
+// No two tiles overlap, and no corner is partway along another tile's edge. Any spot that's on both
+// is a corner of each, or on an edge that they share from end to end, with the same mark.
+pub proof fn tiles_meet_edge_to_edge(floor: Floor, one: Tile, other: Tile, spot: Place) {
+  require floor.has(one), floor.has(other), one != other
+
+  claim one.fits_at(other, spot)
+
+  prove every level: Int {
+    if one.is_in_level(level) and other.is_in_level(level) { one.fits_at(other, spot) }
+  } by {
+    tiles.have_no_overlap(level, one, other, spot)
+  }
+}
+
+// Wherever two tiles have edges between the same two corners, an arc carries on in the same color.
+pub proof fn arcs_always_continue(floor: Floor, one: Tile, edge: Edge, other: Tile, shared: Edge) {
+  require floor.has(one), floor.has(other), one != other
+  require one.edges().has(edge), other.edges().has(shared)
+  require (shared.from, shared.to) == (edge.from, edge.to)
+    or (shared.to, shared.from) == (edge.from, edge.to)
+
+  claim (one.has_arc_across(edge, :gold) and other.has_arc_across(edge, :gold))
+    or (one.has_arc_across(edge, :blue) and other.has_arc_across(edge, :blue))
+
+  prove every level: Int {
+    if one.is_in_level(level) and other.is_in_level(level) { shared == edge.facing() }
+  } by {
+    tiles.shared_edges_match(level, one, edge, other, shared)
+  }
+
+  tiles.arcs_continue(one, other, edge)
+}
+
+spec fn Floor.has(self, tile: Tile) -> Bool { @tiles.any(laid => laid.tile == tile) }
 
 // Whether the pieces that are marked as slivers are just those under the job's share of the tile.
 spec fn Job.has_marked_slivers(self, laid: LaidTile) -> Bool {
@@ -68,7 +109,7 @@ fn touches_room(disc: Disc, outline: [Spot]) -> Bool {
 
 // Returns none for a tile that's outside the room.
 fn Job.fitted(self, tile: Tile, outline: [Spot]) -> LaidTile? {
-  claim if result is some(laid) { @has_marked_slivers(laid) }
+  claim if result is some(laid) { laid.tile == tile and @has_marked_slivers(laid) }
 
   shape = tile.shape()
   if not polygon.outline_crosses(outline, shape) {

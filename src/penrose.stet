@@ -15,6 +15,10 @@ pub spec data Border { mark: Mark, from: Place, to: Place, is_on_left: Bool }
 
 pub spec fn Border.facing(self) -> Border { Border { ..self, is_on_left: not @is_on_left } }
 
+pub spec fn Border.joins(self, one: Place, other: Place) -> Bool {
+  (@from == one and @to == other) or (@from == other and @to == one)
+}
+
 pub spec fn Triangle.gold_leg(self) -> Border {
   match @kind {
     :thin => Border { mark: :gold, from: @apex, to: @gold, is_on_left: not @is_mirrored }
@@ -235,4 +239,25 @@ pub proof fn has_no_overlap(times: Int, one: Triangle, other: Triangle, spot: Pl
       )
     }
   }
+}
+
+// Two borders between the same corners have the same mark, and their triangles are on opposite
+// sides.
+pub proof fn shared_borders_match(
+  times: Int,
+  one: Triangle,
+  border: Border,
+  other: Triangle,
+  shared: Border,
+) {
+  require times >= 0, level(times).has(one), level(times).has(other), one != other
+  require one.has(border), other.has(shared), shared.joins(border.from, border.to)
+
+  claim shared == border.facing()
+
+  spot = exact.cut(border.from.deflated(), border.to.deflated())
+  has_no_overlap(times, one, other, spot)
+  has_no_overlap(times, other, one, spot)
+  covers_its_border(one, border, border.from, border.to)
+  covers_its_border(other, shared, border.from, border.to)
 }

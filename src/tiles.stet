@@ -1,8 +1,11 @@
 // Whole rhombuses, and the arcs that are drawn on them.
+import ./exact { Place }
 import ./halves { Edge, Half, Kind }
 import ./lattice { Direction, Point, step }
 import ./penrose { Triangle }
 import ./polygon { Spot }
+
+part proofs/tiles
 
 // Two halves that face each other across their base.
 pub type Tile { left: Half, right: Half }
@@ -24,7 +27,16 @@ pub spec fn Tile.has_half(self, half: Triangle) -> Bool {
 }
 
 pub spec fn Tile.is_in_level(self, level: Int) -> Bool {
-  @left.is_in_level(level) and @right.is_in_level(level)
+  level >= 0 and @left.is_in_level(level) and @right.is_in_level(level)
+}
+
+spec fn Tile.halves(self) -> [Triangle] { [@left.triangle(), @right.triangle()] }
+
+// The tiles have no half in common, and at this spot their halves at most meet edge to edge.
+pub spec fn Tile.fits_at(self, other: Tile, spot: Place) -> Bool {
+  every half in @halves() {
+    every other_half in other.halves() { half != other_half and half.fits_at(other_half, spot) }
+  }
 }
 
 // The corners go counterclockwise.
@@ -75,18 +87,8 @@ pub proof fn is_a_rhombus(tile: Tile) {
     and corners[2].minus(corners[1]) == step(second)
 }
 
-pub proof fn has_both_halves(tile: Tile, one: Triangle, other: Half) {
-  require tile.has_half(one), one.base() == other.triangle().base().facing()
-
-  claim tile.has_half(other.triangle())
-
-  prove tile.left.triangle().base() == tile.right.triangle().base().facing()
-
-  halves.is_fixed_by_its_base(other, if other.is_mirrored { tile.right } else { tile.left })
-}
-
 // Whether an arc of this color ends on the edge, three quarters of the way along it.
-fn Tile.has_arc_across(self, edge: Edge, color: Color) -> Bool {
+pub fn Tile.has_arc_across(self, edge: Edge, color: Color) -> Bool {
   crossing = edge.from.plus(edge.to.times(3))
   @arcs().any(arc => arc.color == color and (arc.from == crossing or arc.to == crossing))
 }
@@ -100,10 +102,4 @@ pub proof fn arcs_continue(one: Tile, other: Tile, edge: Edge) {
 
   has_the_marked_arc(one, edge)
   has_the_marked_arc(other, edge.facing())
-}
-
-proof fn has_the_marked_arc(tile: Tile, edge: Edge) {
-  require tile.edges().has(edge)
-
-  claim tile.has_arc_across(edge, if edge.mark == :gold { :gold } else { :blue })
 }

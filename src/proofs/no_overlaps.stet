@@ -214,3 +214,23 @@ proof fn wheel_fits(one: Triangle, other: Triangle, spot: Place) {
     }
   }
 }
+
+// The spot that divides a border in the golden ratio, from either end, is on it and at no corner.
+proof fn covers_its_border(triangle: Triangle, border: Border, from: Place, to: Place) {
+  spec spot = exact.cut(from.deflated(), to.deflated())
+
+  require triangle.has(border), border.joins(from, to), triangle.mix_at(spot).total() == whole(1)
+
+  claim triangle.covers(spot)
+  claim triangle.part(triangle.mix_at(spot)) is :along(found, _) and found == border
+
+  prove from.deflated().inflated() == from, to.deflated().inflated() == to
+  exact.turning_keeps_area(spot, triangle.apex, triangle.gold)
+  exact.turning_keeps_area(spot, triangle.gold, triangle.blue)
+  exact.turning_keeps_area(spot, triangle.blue, triangle.apex)
+  exact.turning_keeps_area(triangle.apex, triangle.gold, triangle.blue)
+  exact.turning_keeps_area(triangle.apex, triangle.gold, triangle.apex)
+  exact.turning_keeps_area(triangle.gold, triangle.blue, triangle.gold)
+  exact.turning_keeps_area(triangle.blue, triangle.apex, triangle.blue)
+  prove whole(1).over_phi().sign() == 1, whole(1).over_phi().over_phi().sign() == 1
+}
