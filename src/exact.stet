@@ -1,5 +1,5 @@
 // The plane with no rounding and no overflow, for claims. None of this is in the built program.
-import ./lattice { Point }
+import ./lattice { Direction, Point, step, turn }
 
 // A whole number plus a whole multiple of the golden ratio φ. Since φ² is φ + 1, these can be
 // added, multiplied, and even divided by φ.
@@ -140,4 +140,10 @@ pub proof fn cutting_mixes_areas(a: Place, b: Place, from: Place, to: Place) {
 // Two corners are the same place just when they have the same coordinates.
 pub proof fn has_one_name(one: Point, other: Point) {
   claim (place(one) == place(other)) == (one == other)
+}
+
+// These places are the real ones: the steps on either side of a step add up to φ times it.
+claim every direction: Direction {
+  place(step(direction)).inflated()
+    == place(step(turn(direction, 1))).plus(place(step(turn(direction, -1))))
 }

@@ -5,7 +5,7 @@ import vectors { vec2 }
 import ./exact { Place }
 import ./halves { Edge, Kind }
 import ./pattern { Disc }
-import ./penrose
+import ./penrose { Border, Triangle }
 import ./polygon { Polygon, Spot }
 import ./room { Corner, Room }
 import ./tiles { Tile }
@@ -77,7 +77,21 @@ spec fn Job.has_marked_slivers(self, laid: LaidTile) -> Bool {
   every piece in pieces { piece.is_sliver == (polygon.area(piece.outline) < share) }
 }
 
+// The only reasons not to lay a tile of the pattern: it lies across the wheel's rim, its bounds
+// don't touch the room, or it has no piece in the room. Tests check these, since they use floating
+// point.
+spec fn Job.passes_over(self, half: Triangle, level: Int, outline: [Spot]) -> Bool {
+  pattern.is_left_out(half, level, disc => touches_room(disc, outline))
+    or any tile: Tile { tile.has_half(half) and @fitted(tile, outline) is none }
+}
+
 pub fn Job.lay(self, position: Position) -> Floor {
+  spec level = pattern.levels_to_cover(reach_of(result.outline))
+  claim every laid in result.tiles { laid.tile.is_in_level(level) }
+  claim every half in penrose.level(level) {
+    result.tiles.any(laid => laid.tile.has_half(half)) or @passes_over(half, level, result.outline)
+  }
+
   claim every laid in result.tiles { @has_marked_slivers(laid) }
 
   // The setter isn't told to cut a tile of which nothing is laid.
@@ -88,6 +102,25 @@ pub fn Job.lay(self, position: Position) -> Floor {
   outline = @outline_at(position)
   near = pattern.tiles_over(reach_of(outline), disc => touches_room(disc, outline))
   Floor { outline, tiles: near.filter_map(tile => @fitted(tile, outline)) }
+}
+
+// Across each edge of a laid tile is another that matches it, unless the floor ends there.
+pub proof fn leaves_no_gap(job: Job, position: Position, floor: Floor, tile: Tile, border: Border) {
+  require job.lay(position) returns _, identical(floor, job.lay(position))
+  require floor.has(tile), tile.borders().has(border)
+
+  spec level = pattern.levels_to_cover(reach_of(floor.outline))
+  claim floor.tiles.any(other => other.tile.borders().has(border.facing()))
+    or penrose.rim(level).has(border)
+    or penrose.level(level)
+      .any(half => half.has(border.facing()) and job.passes_over(half, level, floor.outline))
+
+  tiles.has_halves_around_it(level, tile)
+  if penrose.level(level).first_where(each => each.has(border.facing())) is some(half) {
+    if floor.tiles.first_where(each => each.tile.has_half(half)) is some(other) {
+      prove other.tile.borders().has(border.facing())
+    }
+  }
 }
 
 fn Job.outline_at(self, position: Position) -> Polygon {

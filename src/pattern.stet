@@ -37,7 +37,7 @@ fn wheel() -> List<Half> {
 // Returns how often to subdivide the wheel for it to hold every tile within `reach` of the origin.
 // Its middle looks the same again after four subdivisions, so going by fours makes every room a
 // part of one and the same pattern.
-fn levels_to_cover(reach: F64) -> Int {
+pub fn levels_to_cover(reach: F64) -> Int {
   var levels = 4
   while golden_ratio.powi(levels) * (pi / 10.0).cos() < reach + 1.0 { levels += 4 }
   levels

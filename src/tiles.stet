@@ -2,7 +2,7 @@
 import ./exact { Place }
 import ./halves { Edge, Half, Kind }
 import ./lattice { Direction, Point, step }
-import ./penrose { Triangle }
+import ./penrose { Border, Triangle }
 import ./polygon { Spot }
 
 part proofs/tiles
@@ -41,6 +41,11 @@ pub spec fn Tile.fits_at(self, other: Tile, spot: Place) -> Bool {
 
 // The corners go counterclockwise.
 pub fn Tile.corners(self) -> [Point; 4] {
+  spec left = @left.triangle()
+  spec right = @right.triangle()
+  claim exact.place(result[0]) == left.apex, exact.place(result[1]) == left.gold
+  claim exact.place(result[2]) == right.apex, exact.place(result[3]) == left.blue
+
   [@left.apex, @left.gold_corner(), @right.apex, @left.blue_corner()]
 }
 
@@ -49,7 +54,14 @@ pub fn Tile.shape(self) -> [Spot; 4] {
   [corners[0].place(), corners[1].place(), corners[2].place(), corners[3].place()]
 }
 
+pub spec fn Tile.borders(self) -> [Border] {
+  (left, right) = (@left.triangle(), @right.triangle())
+  [left.gold_leg(), right.gold_leg(), right.blue_leg(), left.blue_leg()]
+}
+
 pub fn Tile.edges(self) -> [Edge; 4] {
+  claim every i, edge in result { edge.border() == @borders()[i] }
+
   [@left.gold_leg(), @right.gold_leg(), @right.blue_leg(), @left.blue_leg()]
 }
 

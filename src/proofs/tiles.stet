@@ -62,3 +62,12 @@ pub proof fn have_no_overlap(level: Int, one: Tile, other: Tile, spot: Place) {
     penrose.has_no_overlap(level, half, other.right.triangle(), spot)
   }
 }
+
+pub proof fn has_halves_around_it(level: Int, tile: Tile) {
+  require tile.is_in_level(level)
+
+  claim every border in tile.borders() { border.is_matched_in(level) } by {
+    half = if tile.left.triangle().has(border) { tile.left } else { tile.right }
+    penrose.has_no_gap(level, half.triangle(), border)
+  }
+}
