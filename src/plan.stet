@@ -71,7 +71,12 @@ fn wall_lengths(job: Job, floor: Floor, view: View) -> Html {
     if [15.0, 30.0, 45.0].any(gap => polygon.contains(outline, beside(from, to, gap))) { continue }
 
     millimeters = F64(wall.to.x - wall.from.x).hypot(F64(wall.to.y - wall.from.y))
-    if wall_label("{millimeters.to_fixed(0)} mm", from, to) is some(label) { labels.push(label) }
+    words = "{millimeters.to_fixed(0)} mm"
+
+    // In a notch that narrows, it's the end of a label that reaches the floor.
+    if polygon.outline_crosses(outline, label_box(words, from, to)) { continue }
+
+    if wall_label(words, from, to) is some(label) { labels.push(label) }
   }
 
   """
@@ -85,10 +90,19 @@ fn beside(from: Spot, to: Spot, gap: F64) -> Spot {
   from.mix(to, 0.5) + (to - from).perpendicular().scale(gap / (to - from).length())
 }
 
+fn label_width(words: Str) -> F64 { 9.0 * F64(words.size) }
+
+// Returns the part of the page that a wall's label and its white edging take up.
+fn label_box(words: Str, from: Spot, to: Spot) -> [Spot; 4] {
+  half = (to - from).scale(label_width(words) / 2.0 / (to - from).length())
+  (near, far) = (beside(from, to, 8.0), beside(from, to, 26.0))
+  [near - half, near + half, far + half, far - half]
+}
+
 // Writes along the outside of a wall, the right way up. Returns none if the wall is too short.
 fn wall_label(words: Str, from: Spot, to: Spot) -> Html? {
   along = to - from
-  if along.length() < 9.0 * F64(words.size) { return none }
+  if along.length() < label_width(words) { return none }
 
   at = beside(from, to, 17.0)
   degrees = (along.y.atan2(along.x).to_degrees() + 90.0).floor_mod(180.0) - 90.0

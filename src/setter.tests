@@ -32,9 +32,12 @@ fn Entry.sheet(self) -> Sheet {
   corners = @sample.job(1.0).room.corners
   first = Int(@first_corner) % corners.size
   room = Room(corners[first..] + corners[..first]) catch e { panic("it's the same room: {e}") }
-  job = Job { room, side: F64(@side) / 10.0, sliver_percent: @sliver_percent }
-  choice = search.choose(job, search.positions(@seed, 2))
-  elements = picture.elements(plan.svg(job, choice, @seed))
+  sheet_for(Job { room, side: F64(@side) / 10.0, sliver_percent: @sliver_percent }, @seed)
+}
+
+fn sheet_for(job: Job, seed: Int) -> Sheet {
+  choice = search.choose(job, search.positions(seed, 2))
+  elements = picture.elements(plan.svg(job, choice, seed))
 
   walls = elements.first_where(element => element.group == "walls" and element.name == "polygon")
   drawn = walls?.points() else panic("the walls are drawn")
@@ -435,4 +438,37 @@ test "a length is written along the wall that has it, outside the room" (entry: 
     angle = label.degrees.to_radians()
     expect vec2(angle.cos(), -angle.sin()).cross(to - from).abs() < 0.01 * (to - from).length()
   }
+}
+
+// Whether a wall's length is written over some of the floor. Its letters are about 8 wide and 14
+// high.
+fn Sheet.has_a_length_on_the_floor(self) -> Bool {
+  walls = @only("polygon", "walls").points()
+  @named("text", "wall-lengths").any(label => {
+    angle = label.degrees.to_radians()
+    half_width = 4 * label.words.size
+    List.filled_by(2 * half_width + 1, i => F64(i - half_width)).any(x => {
+      [-7.0, 0.0, 7.0].any(y => {
+        polygon.contains(walls, label.origin + vec2(x, y).rotate(vec2(angle.cos(), angle.sin())))
+      })
+    })
+  })
+}
+
+type Offset = Int where 10 <= it <= 400
+
+test "a length hides no tile across a notch" (width: Offset, slant: Offset, depth: Offset) {
+  outline = "0 0\n900 0\n900 {depth + 200}\n{900 + width} {slant}\n{900 + width} 0\n2000 0\n2000 1500\n0 1500"
+  job = Job { room: Room.read(outline), side: 500.0, sliver_percent: 20 }
+  expect not sheet_for(job, seed: 1).has_a_length_on_the_floor()
+}
+
+test "the end of a length hides no tile where a notch narrows" {
+  room = Room.read("0 0\n900 0\n900 210\n1047 105\n1047 0\n2000 0\n2000 1500\n0 1500")
+  sheet = sheet_for(Job { room, side: 500.0, sliver_percent: 20 }, seed: 1)
+  expect not sheet.has_a_length_on_the_floor()
+
+  // It was the wall of 210 mm whose length did, and the other walls keep theirs.
+  lengths = sheet.named("text", "wall-lengths").map(label => label.words).join(", ")
+  expect lengths == "900 mm, 953 mm, 1500 mm, 2000 mm, 1500 mm"
 }
