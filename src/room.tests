@@ -76,3 +76,45 @@ test "any room that's accepted goes counterclockwise around some area" (
   room = Room(points.first_items(6).map(((x, y)) => Corner { x, y })) catch _ { return }
   expect room.walls().sum(wall => wall.from.x * wall.to.y - wall.to.x * wall.from.y) > 0
 }
+
+// The slow way: neighbors may share only the corner between them, and other walls nothing.
+fn is_a_room(corners: [Corner]) -> Bool {
+  n = corners.size
+  for i in 0..n {
+    (a, b, c) = (corners[i], corners[(i + 1) % n], corners[(i + 2) % n])
+    (wall, next) = (Wall { from: a, to: b }, Wall { from: b, to: c })
+    if share_a_point(wall, Wall { from: c, to: c }) { return false }
+    if share_a_point(next, Wall { from: a, to: a }) { return false }
+
+    for apart in 2..n - 1 {
+      other = Wall { from: corners[(i + apart) % n], to: corners[(i + apart + 1) % n] }
+      if share_a_point(wall, other) { return false }
+    }
+  }
+
+  true
+}
+
+type CornerCount = Int where 3 <= it <= 6
+
+test "an outline is accepted just if it's a room, and keeps its corners" (
+  points: [(Small, Small); 6],
+  count: CornerCount,
+) {
+  var corners = points[..count].map(((x, y)) => Corner { x, y })
+  corners.dedup()
+  if corners.size > 1 and corners[0] == corners[corners.size - 1] { _ = corners.pop() }
+  is_valid = corners.size >= 3 and is_a_room(corners)
+
+  // The answer can't depend on which corner comes first.
+  for first in 0..corners.size {
+    entered = corners[first..] + corners[..first]
+    room = Room(entered) catch _ {
+      expect not is_valid
+      continue
+    }
+
+    expect is_valid and room.corners[0] == entered[0]
+    expect room.corners == entered or room.corners[1..].reversed() == entered[1..]
+  }
+}
