@@ -181,9 +181,19 @@ pub fn Floor.slivers(self) -> List<Polygon> {
   claim identical(result, @tiles.flat_map(laid => laid.sliver_outlines()))
 
   var slivers = List<Polygon>()
-  for laid in @tiles {
+  for done, laid in @tiles {
+    // A search doesn't always find this, or the one below.
+    invariant identical(slivers, @tiles[..done].flat_map(each => each.sliver_outlines()))
+
     :cut(pieces) = laid.fit else continue
-    for piece in pieces {
+    spec before = slivers
+    for at, piece in pieces {
+      // The slivers so far are the earlier tiles', and then this one's.
+      invariant identical(
+        slivers,
+        before + pieces[..at].filter(each => each.is_sliver).map(each => each.outline),
+      )
+
       if piece.is_sliver { slivers.push(piece.outline) }
     }
   }
