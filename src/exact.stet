@@ -43,8 +43,6 @@ spec fn Number.discord(self) -> Int {
 
 pub proof fn scaling_keeps_the_sign(number: Number) {
   claim number.times_phi().sign() == number.sign(), number.over_phi().sign() == number.sign()
-
-  prove number.over_phi().times_phi() == number
 }
 
 pub proof fn opposites_differ(one: Number, other: Number) {
@@ -63,9 +61,6 @@ pub proof fn adding_keeps_the_sign(one: Number, other: Number) {
   claim one.plus(other).sign() == max(one.sign(), other.sign())
 
   if one.discord() + other.discord() > 0 {
-    scaling_keeps_the_sign(one)
-    scaling_keeps_the_sign(other)
-    scaling_keeps_the_sign(one.plus(other))
     adding_keeps_the_sign(one.times_phi(), other.times_phi())
   }
 }
@@ -108,22 +103,16 @@ pub proof fn mirroring_negates_area(a: Place, b: Place, c: Place) {
   about area(a, b, c)
 
   claim area(a, b, c).plus(area(a, c, b)) == whole(0)
-
-  unfold area(a, b, c)
-  unfold area(a, c, b)
 }
 
 pub proof fn turning_keeps_area(a: Place, b: Place, c: Place) {
   claim area(a, b, c) == area(b, c, a), area(a, b, c) == area(c, a, b)
-
-  unfold area
 }
 
 pub proof fn inflating_scales_area(a: Place, b: Place, c: Place) {
   claim area(a.inflated(), b.inflated(), c.inflated()) == area(a, b, c).times_phi().times_phi()
 
   unfold area(a, b, c)
-  unfold area(a.inflated(), b.inflated(), c.inflated())
 }
 
 pub proof fn cutting_mixes_areas(a: Place, b: Place, from: Place, to: Place) {
@@ -131,10 +120,6 @@ pub proof fn cutting_mixes_areas(a: Place, b: Place, from: Place, to: Place) {
 
   claim area(a, b, cut(from, to))
     == area(a, b, from.inflated()).over_phi().plus(area(a, b, to.inflated())).over_phi()
-
-  unfold area(a, b, cut(from, to))
-  unfold area(a, b, from.inflated())
-  unfold area(a, b, to.inflated())
 }
 
 // Two corners are the same place just when they have the same coordinates.

@@ -182,7 +182,7 @@ pub fn Floor.slivers(self) -> List<Polygon> {
 
   var slivers = List<Polygon>()
   for done, laid in @tiles {
-    // A search doesn't always find this, or the one below.
+    // The slivers so far are those of the tiles that are done.
     invariant identical(slivers, @tiles[..done].flat_map(each => each.sliver_outlines()))
 
     :cut(pieces) = laid.fit else continue

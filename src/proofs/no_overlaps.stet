@@ -56,10 +56,7 @@ proof fn shrinking_keeps_signs(shrunk: Number, other: Number) {
   claim once.plus(other).sign() == max(shrunk.sign(), other.sign())
   claim twice.plus(other).sign() == max(shrunk.sign(), other.sign())
 
-  exact.scaling_keeps_the_sign(shrunk)
-  exact.scaling_keeps_the_sign(once)
   exact.adding_keeps_the_sign(once, other)
-  exact.adding_keeps_the_sign(twice, other)
 }
 
 // What a corner or a spot on a border becomes, in whichever child has it.
@@ -181,9 +178,7 @@ proof fn negating_flips_signs(one: Number, other: Number) {
   claim whole(0).minus(one).sign() == -one.sign()
   claim whole(0).minus(sum).sign() == -max(one.sign(), other.sign())
 
-  exact.scaling_keeps_the_sign(one)
   exact.adding_keeps_the_sign(one.times_phi(), other)
-  exact.opposites_differ(one, whole(0).minus(one))
   exact.opposites_differ(sum, whole(0).minus(sum))
 }
 
@@ -193,7 +188,7 @@ proof fn spokes_fit(m: Direction, n: Direction, spot: Place) {
 
   require m != n, mix.is_inside(), other_mix.is_inside()
 
-  claim spoke(m).part(mix).meets(spoke(n).part(other_mix)) by { cases m, n }
+  claim spoke(m).part(mix).meets(spoke(n).part(other_mix))
 
   negating_flips_signs(mix.gold, mix.blue)
   negating_flips_signs(mix.blue, mix.gold)
