@@ -42,22 +42,43 @@ and 3 if the plan can't be written. Time and memory grow with the number of tile
 74,000 took 3 seconds, and 1.2 million took 45 seconds and 1 GB.
 
 ## What's proved
+These hold for every room and position, in any run that finishes. They're about the tiles in their
+exact coordinates, before they're cut or drawn.
+- Every tile has four sides of one step, at its kind's angle, and is a tile of the Penrose pattern
+  that subdividing a wheel of ten thin halves makes.
+- Tiles meet edge to edge. No two different tiles of a floor overlap, and they touch only at a
+  corner of both or along a whole edge of both.
+- Wherever two tiles share an edge, arcs of one color end at the same point on it. The curve between
+  an arc's ends is only tested.
+- Across each edge of a laid tile is another laid tile that matches it, unless that place is at the
+  wheel's rim or was judged to be outside the room. That those judgments are right, and that the rim
+  is beyond the walls, is only tested.
+- Two corners are the same place just when they have the same whole-number coordinates.
+
+These are about a floor once it's been cut. Finding the pieces and their areas is only tested.
+- A piece is a sliver just when its area is under the given share of its tile's.
+- The counts of whole and cut, thick and thin are those of the floor's list of tiles. The count of
+  slivers is that of its pieces, and the slivers that are handed to the drawing are those pieces.
 - No position that was tried lays a floor with fewer slivers than the chosen one, or with as few
-  slivers and fewer cut tiles. Finding a floor's cuts and slivers is only tested.
-- The counts of whole and cut, thick and thin are those of the floor's tiles, each counted once.
-- One subdivision keeps halves edge to edge: each new edge either matches a sibling's or lies along
-  the parent's, and two halves that matched along an edge have children that match along all of it.
-- In the whole-number coordinates, every tile has four sides of one step, at its kind's angle.
-- Where two tiles match along an edge, arcs of the same color end at the same point on it.
+  slivers and fewer cut tiles. Of equal floors, the first one wins.
 
 ## What's only tested, or checked as it runs
-- That two halves make a rhombus is checked each time that they're joined.
-- Tests check that a whole floor's tiles all match, and cover the room once with nothing left bare;
-  that different coordinates are different places; and that a seed gives the same plan again.
-- Cutting tiles to the walls uses floating point, and is tested. So are reading the outline, the
-  starting point, and that the SVG shows the floor that was counted.
+- That two halves make a rhombus is checked each time that they're joined. So is arithmetic on
+  coordinates, which would stop the program if it overflowed.
+- Everything in floating point is tested: where a corner is in millimeters, which tiles reach the
+  room, and cutting them to the walls. So it's tests that show that the room is covered right up to
+  its walls. They also show that no tile is listed twice.
+- Nothing about the picture is proved. Tests read the finished SVG of several rooms, at generated
+  sides and seeds, and measure it against what was entered: the walls and their lengths, each tile's
+  size and color, the key, each arc's curve, the slivers and their rings, A, O and the chalk line.
+  They use a small SVG reader of their own, and not a browser.
+- Reading the outline, the options, the printed report, and that a seed gives the same plan again
+  are tested.
 
 ## The code
 From the bottom up, src/ has `lattice` (exact corners), `halves` (subdivision), `tiles` (rhombuses
 and arcs), `pattern` (covering a region), `room` (the outline), `polygon` (cutting), `floor` (one
 position), `search` (the best one) and `start`. `drawing`, `plan` and `summary` present the result.
+
+`exact` (the plane without rounding) and `penrose` (the whole pattern) are a model that only claims
+use, and src/proofs/ has the lemmas. src/setter.tests measures the plan.
