@@ -28,6 +28,7 @@ pub data Element {
   parent: Int = -1,                     // the order of the element around it
   origin: Spot = vec2(0.0, 0.0),        // where its transforms put (0, 0) on the page
   degrees: F64 = 0.0,
+  opacity: F64 = 1.0,
   words: Text = "",
 }
 
@@ -61,6 +62,8 @@ fn Element.child(self, tag: Str, order: Int, words: Str) -> Element {
       child.group = value
     } else if key == "transform" {
       child.transform(value)
+    } else if key == "opacity" {
+      child.opacity *= value.to_float() else panic("an opacity is a number")
     } else if inherited.has(key) or own.has(key) {
       child.attributes[key] = value
     } else {
@@ -112,6 +115,8 @@ pub fn Element.points(self) -> Polygon {
 pub fn Element.is_line(self) -> Bool {
   @get("fill") == "none" and brightness(@get("stroke")) < 600 and @number("stroke-width") >= 0.1
 }
+
+pub fn Element.is_see_through(self) -> Bool { @opacity <= 0.6 }
 
 // Adds up the red, green and blue of a color such as #c9800f. White has 765.
 pub fn brightness(color: Str) -> Int {

@@ -472,3 +472,19 @@ test "the end of a length hides no tile where a notch narrows" {
   lengths = sheet.named("text", "wall-lengths").map(label => label.words).join(", ")
   expect lengths == "900 mm, 953 mm, 1500 mm, 2000 mm, 1500 mm"
 }
+
+// A long passage has few tiles, but they're as small on the page as a large hall's.
+fn passage(length: Int, seed: Int) -> Sheet {
+  room = Room.read("0 0\n{length} 0\n{length} 150\n0 150") catch e { panic("it's a room: {e}") }
+  sheet_for(Job { room, side: 100.0, sliver_percent: 20 }, seed)
+}
+
+test "the first tiles to lay aren't hidden by the dot at A, in a room of 30 m" {
+  sheet = passage(30_000, seed: 1)
+  shapes = sheet.tiles_and_pieces().map(shape => shape.points())
+  for dot in sheet.named("circle", "start") {
+    under =
+      shapes.count(shape => shape.all(spot => (spot - dot.anchor()).length() < dot.number("r")))
+    expect under == 0 or dot.is_see_through()
+  }
+}
