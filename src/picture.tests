@@ -111,6 +111,32 @@ pub fn Element.points(self) -> Polygon {
   numbers_in(@get("points")).chunks(2).map(pair => @origin + vec2(pair[0], pair[1]))
 }
 
+// As a share of the font's size. These are about DejaVu Sans's, a wide one among sans-serif fonts.
+table letter_width(letter: Char) -> F64 {
+  ' ' or ',' or '.' or 'i' or 'l'        => 0.32
+  '(' or ')' or '-' or 'f' or 'r' or 't' => 0.4
+  'A'..='Z' or 'w'                       => 0.85
+  'm' or '%'                             => 0.98
+  else                                   => 0.64
+}
+
+// The part of the page that a text's letters take up.
+pub fn Element.text_box(self) -> Polygon {
+  size = @number("font-size")
+  var width = 0.0
+  for letter in @words.chars { width += size * letter_width(letter) }
+
+  left = match @get("text-anchor") {
+    "middle" => -width / 2.0
+    "end" => -width
+    else => 0.0
+  }
+
+  (right, top, angle) = (left + width, -0.75 * size, @degrees.to_radians())
+  [vec2(left, top), vec2(right, top), vec2(right, 0.0), vec2(left, 0.0)]
+    .map(corner => @anchor() + corner.rotate(vec2(angle.cos(), angle.sin())))
+}
+
 // Whether it's drawn as a line that shows on the white page, with nothing filled in.
 pub fn Element.is_line(self) -> Bool {
   @get("fill") == "none" and brightness(@get("stroke")) < 600 and @number("stroke-width") >= 0.1

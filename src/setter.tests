@@ -488,3 +488,38 @@ test "the first tiles to lay aren't hidden by the dot at A, in a room of 30 m" {
     expect under == 0 or dot.is_see_through()
   }
 }
+
+fn overlaps(shape: [Spot], box: [Spot]) -> Bool {
+  polygon.outline_crosses(shape, box) or polygon.contains(shape, polygon.middle(box))
+}
+
+// How wide a patch of the floor or its offcuts a mark covers.
+fn breadth_of(mark: Element, walls: [Spot]) -> F64 {
+  line = mark.number("stroke-width")
+  match mark.name {
+    "text" => if overlaps(walls, mark.text_box()) { mark.number("font-size") + line } else { 0.0 }
+    "circle" if mark.get("fill") != "none" => 2.0 * mark.number("r") + line
+    "polygon" if mark.group == "walls" => line / 2.0  // Its inner half is under the tiles.
+    "circle" | "path" | "polygon" => line
+    "g" => 0.0
+    else => panic("the tests don't know what a {mark.name} covers")
+  }
+}
+
+type Meters = Int where 1 <= it <= 30
+
+test "however small the tiles are on the page, no ink is broad enough to hide one" (
+  length: Meters,
+  seed: i16,
+) {
+  sheet = passage(1000 * length, seed)
+  walls = sheet.only("polygon", "walls")
+  (room, side) = (walls.points(), sheet.job.side * sheet.scale)
+  var too_broad = List<Text>()
+  for mark in sheet.elements[walls.order..] {
+    if mark.group == "key" or mark.is_see_through() { continue }
+    if breadth_of(mark, room) > side / 6.0 { too_broad.push("{mark.name} in {mark.group}") }
+  }
+
+  expect too_broad == []
+}
