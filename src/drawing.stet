@@ -60,7 +60,9 @@ pub fn View.place(self, spot: Spot) -> Spot {
 fn View.length(self, sides: F64) -> Text { (sides * @scale).to_fixed(@decimals) }
 
 // Lines grow with the tiles only up to a point, or a floor of a few large tiles would be all ink.
-fn View.line_width(self, sides: F64) -> Text { (sides * min(@scale, 70.0)).to_fixed(@decimals + 1) }
+pub fn View.line_width(self, sides: F64) -> Text {
+  (sides * min(@scale, 70.0)).to_fixed(@decimals + 1)
+}
 
 fn View.pair(self, spot: Spot) -> Text {
   placed = @place(spot)
@@ -80,15 +82,16 @@ fn View.arc(self, arc: Arc) -> Html {
 }
 
 // The walls go under the tiles, so that only the outer half of their line shows, and it can't hide
-// a sliver.
+// a sliver. It's thinner where the tiles are small, or it would hide their offcuts.
 pub fn View.draw(self, floor: Floor) -> Html {
   room = @polygon(floor.outline)
+  wall_width = @length(min(7.0 / @scale, 0.3))
   offcuts = floor.tiles.filter(laid => laid.fit is :cut(_)).map(laid => @polygon(laid.tile.shape()))
   """
     <clipPath id="room">{room}</clipPath>
     <g id="offcuts" fill="none" stroke="#c4c0b8" stroke-width="{@line_width(0.015)}" stroke-linejoin="round">
     {offcuts}</g>
-    <g id="walls" fill="none" stroke="{ink}" stroke-width="7">{room}</g>
+    <g id="walls" fill="none" stroke="{ink}" stroke-width="{wall_width}">{room}</g>
     <g stroke="#5c564c" stroke-width="{@line_width(0.02)}" stroke-linejoin="round">
     {Kind.all.map(kind => @tiles(floor, kind))}{@slivers(floor)}</g>
     <g clip-path="url(#room)" fill="none" stroke-width="{@line_width(0.07)}">

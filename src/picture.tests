@@ -64,6 +64,7 @@ fn Element.child(self, tag: Str, order: Int, words: Str) -> Element {
       child.transform(value)
     } else if key == "opacity" {
       child.opacity *= value.to_float() else panic("an opacity is a number")
+      expect child.opacity >= 0.4  // The tests take it that whatever they find can be seen.
     } else if inherited.has(key) or own.has(key) {
       child.attributes[key] = value
     } else {
@@ -133,8 +134,9 @@ pub fn Element.text_box(self) -> Polygon {
   }
 
   (right, top, angle) = (left + width, -0.75 * size, @degrees.to_radians())
-  [vec2(left, top), vec2(right, top), vec2(right, 0.0), vec2(left, 0.0)]
-    .map(corner => @anchor() + corner.rotate(vec2(angle.cos(), angle.sin())))
+  [vec2(left, top), vec2(right, top), vec2(right, 0.0), vec2(left, 0.0)].map(
+    corner => @anchor() + corner.rotate(vec2(angle.cos(), angle.sin()))
+  )
 }
 
 // Whether it's drawn as a line that shows on the white page, with nothing filled in.

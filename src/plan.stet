@@ -46,16 +46,19 @@ fn setting_out(job: Job, floor: Floor, view: View) -> Html {
   """
     <g id="start">
     <text x="{margin}" y="112">{first.directions(job)} The dashed line is parallel to the x axis.</text>
-    <path clip-path="url(#room)" d="M0,{y} H{page_width}" stroke="{chalk}" stroke-width="1.5" stroke-dasharray="8 4"/>
-    {marker("A", a)}{marker("O", view.place(floor.outline[0]))}</g>
+    <path clip-path="url(#room)" d="M0,{y} H{page_width}" stroke="{chalk}" stroke-width="1.5" stroke-dasharray="8 4" opacity="0.6"/>
+    {marker("A", a, view)}{marker("O", view.place(floor.outline[0]), view)}</g>
     """
 }
 
-fn marker(letter: Str, at: Spot) -> Html {
+// The dot and the letter are large enough to find on the page, so the tiles have to show through
+// them. Only the point in the middle is solid, and it shrinks with the tiles.
+fn marker(letter: Str, at: Spot, view: View) -> Html {
   """
-    <g transform="translate({at.x.to_fixed(2)} {at.y.to_fixed(2)})" fill="{chalk}" stroke="white">
-    <circle r="4.5" stroke-width="1.5"/>
-    <text x="-20" y="21" font-size="20" font-weight="bold" stroke-width="5" stroke-linejoin="round" paint-order="stroke">{letter}</text>
+    <g transform="translate({at.x.to_fixed(2)} {at.y.to_fixed(2)})" fill="{chalk}">
+    <circle r="8" opacity="0.4"/>
+    <circle r="{view.line_width(0.06)}"/>
+    <text x="-20" y="21" font-size="20" font-weight="bold" opacity="0.6">{letter}</text>
     </g>
 
     """

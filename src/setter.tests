@@ -366,6 +366,7 @@ fn Sheet.mark(self, letter: Str) -> Spot {
   expect dot.number("r") >= 2.0 and brightness(dot.get("fill")) < 400
   expect (label.anchor() - dot.anchor()).length() < 40.0
   expect @tiles_and_pieces().all(shape => shape.order < dot.order)
+  expect @named("circle", "start").any(pin => pin.anchor() == dot.anchor() and pin.opacity == 1.0)
   @measure(dot.anchor())
 }
 
