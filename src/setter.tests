@@ -524,3 +524,25 @@ test "however small the tiles are on the page, no ink is broad enough to hide on
 
   expect too_broad == []
 }
+
+// Names each pair of texts whose letters overlap.
+fn Sheet.clashes(self) -> List<Text> {
+  texts = @elements.filter(element => element.name == "text")
+  var found = List<Text>()
+  for i, one in texts {
+    for other in texts[..i] {
+      if overlaps(one.text_box(), other.text_box()) { found.push("{one.words} on {other.words}") }
+    }
+  }
+
+  found
+}
+
+test "the lengths around a boxed-in corner can be read, and so can O beside a short wall" {
+  room = Room.read("350 0\n4000 0\n4000 2650\n3650 2650\n3650 3000\n0 3000\n0 0")
+  sheet = sheet_for(Job { room, side: 200.0, sliver_percent: 20 }, seed: 1)
+  expect sheet.clashes() == []
+
+  lengths = sheet.named("text", "wall-lengths").map(label => label.words).join(", ")
+  expect lengths == "3650 mm, 2650 mm, 350 mm, 3650 mm, 3000 mm"
+}
