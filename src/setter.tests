@@ -36,7 +36,10 @@ fn Entry.sheet(self) -> Sheet {
 }
 
 fn sheet_for(job: Job, seed: Int) -> Sheet {
-  choice = search.choose(job, search.positions(seed, 2))
+  sheet_of(job, search.choose(job, search.positions(seed, 2)), seed)
+}
+
+fn sheet_of(job: Job, choice: search.Choice, seed: Int) -> Sheet {
   elements = picture.elements(plan.svg(job, choice, seed))
 
   walls = elements.first_where(element => element.group == "walls" and element.name == "polygon")
@@ -545,4 +548,29 @@ test "the lengths around a boxed-in corner can be read, and so can O beside a sh
 
   lengths = sheet.named("text", "wall-lengths").map(label => label.words).join(", ")
   expect lengths == "3650 mm, 2650 mm, 350 mm, 3650 mm, 3000 mm"
+}
+
+type Hundreds = Int where 2 <= it <= 20
+
+test "no writing is on top of other writing, whichever corner is first" (
+  width: Hundreds,
+  depth: Hundreds,
+  seed: i16,
+) {
+  (x, y) = (4000 - 100 * width, 4000 - 100 * depth)
+  corners = Room.read("0 0\n4000 0\n4000 {y}\n{x} {y}\n{x} 4000\n0 4000").corners
+  for first in 0..corners.size {
+    room = Room(corners[first..] + corners[..first])
+    expect sheet_for(Job { room, side: 600.0, sliver_percent: 20 }, seed).clashes() == []
+  }
+}
+
+// With O at the inner corner of an even L, A is right beside it.
+test "the letters A and O stay apart, wherever A is around O" {
+  room = Room.read("1000 1000\n1000 2000\n0 2000\n0 0\n2000 0\n2000 1000")
+  job = Job { room, side: 500.0, sliver_percent: 20 }
+
+  // A level edge begins at the pattern's middle, so that's where A is.
+  position = vec2(each(-0.15, -0.02, 0.0, 0.02, 0.15), each(-0.02, 0.02))
+  expect sheet_of(job, search.choose(job, [position]), seed: 1).clashes() == []
 }
