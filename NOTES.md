@@ -31,5 +31,5 @@
 - The plan is never saved over the outline that it was read from.
 - The starting point is the left end of a tile edge that's parallel to the x axis, inside the room
   and nearest to the average of its corners. If there's no such point, the plan gives none.
-- A wall's length is left off the plan if it wouldn't fit, or would hide tiles.
+- A wall's length is left off the plan if it wouldn't fit, or would hide tiles or other writing.
 - A, O and the chalk line are see-through, so that they hide no tile however large the floor is.

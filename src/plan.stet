@@ -15,11 +15,21 @@ const heading_height = 150
 const key_height = 170
 const chalk = "#7a1fa2"
 
+// The part of the page that some writing takes up.
+type TextBox = [Spot; 4]
+
+data Label { element: Html, box: TextBox }
+
+// No writing is large enough to go all around a label.
+fn Label.overlaps(self, other: TextBox) -> Bool { polygon.outline_crosses(other, @box) }
+
 pub fn svg(job: Job, choice: Choice, seed: Int) -> Text {
   floor = choice.floor
   corner = vec2(F64(margin), F64(heading_height))
   view = View.fitting(floor, corner, size: F64(page_width - 2 * margin))
   key_top = F64(heading_height + margin) + view.height.ceil()
+  var lengths = wall_lengths(job, floor, view)
+  marks = setting_out(job, floor, view, edit lengths)
   page: Html = """
     <svg xmlns="http://www.w3.org/2000/svg" viewBox="0 0 {page_width} {key_top + F64(key_height)}" font-family="sans-serif" font-size="16" fill="{ink}">
     <title>Penrose floor</title>
@@ -27,8 +37,9 @@ pub fn svg(job: Job, choice: Choice, seed: Int) -> Text {
     <text x="{margin}" y="60" font-size="28" font-weight="bold">Penrose floor</text>
     <text x="{margin}" y="88">Tiles of side {job.side} mm. {summary.search_outcome(choice, seed)}</text>
     {view.draw(floor)}
-    {setting_out(job, floor, view)}
-    {wall_lengths(job, floor, view)}
+    {marks}
+    <g id="wall-lengths" font-size="14" text-anchor="middle" stroke="white" stroke-width="5" stroke-linejoin="round" paint-order="stroke">
+    {lengths.map(label => label.element)}</g>
     <g id="key" transform="translate({margin} {key_top})">
     {key(job, floor.counts())}
     </g>
@@ -39,33 +50,54 @@ pub fn svg(job: Job, choice: Choice, seed: Int) -> Text {
 }
 
 // Shows where to begin: a point to measure to, and a chalk line through it.
-fn setting_out(job: Job, floor: Floor, view: View) -> Html {
+fn setting_out(job: Job, floor: Floor, view: View, edit lengths: List<Label>) -> Html {
   first = start.find(job, floor) else return ""
-  a = view.place(first.spot)
+  (a, o) = (view.place(first.spot), view.place(floor.outline[0]))
   y = a.y.to_fixed(2)
+
+  // The points may be close together, so each one's letter goes on the side away from the other.
+  aside = if a.x > o.x { 15.0 } else { -15.0 }
+  by_a = place_letter(a, aside, edit lengths)
+  by_o = place_letter(o, -aside, edit lengths)
   """
     <g id="start">
     <text x="{margin}" y="112">{first.directions(job)} The dashed line is parallel to the x axis.</text>
     <path clip-path="url(#room)" d="M0,{y} H{page_width}" stroke="{chalk}" stroke-width="1.5" stroke-dasharray="8 4" opacity="0.6"/>
-    {marker("A", a, view)}{marker("O", view.place(floor.outline[0]), view)}</g>
+    {marker("A", a, by_a, view)}{marker("O", o, by_o, view)}</g>
     """
 }
 
 // The dot and the letter are large enough to find on the page, so the tiles have to show through
 // them. Only the point in the middle is solid, and it shrinks with the tiles.
-fn marker(letter: Str, at: Spot, view: View) -> Html {
+fn marker(letter: Str, at: Spot, offset: Spot, view: View) -> Html {
   """
     <g transform="translate({at.x.to_fixed(2)} {at.y.to_fixed(2)})" fill="{chalk}">
     <circle r="8" opacity="0.4"/>
     <circle r="{view.line_width(0.06)}"/>
-    <text x="-20" y="21" font-size="20" font-weight="bold" opacity="0.6">{letter}</text>
+    <text x="{offset.x}" y="{offset.y + 7.0}" text-anchor="middle" font-size="20" font-weight="bold" opacity="0.6">{letter}</text>
     </g>
 
     """
 }
 
-fn wall_lengths(job: Job, floor: Floor, view: View) -> Html {
-  var labels = List<Html>()
+// Returns how far from its point a letter goes: below, above or level with it, on the given side.
+// If there's a wall's length in each of those places, that length is left off.
+fn place_letter(at: Spot, aside: F64, edit lengths: List<Label>) -> Spot {
+  offsets = [14.0, -14.0, 0.0].map(down => vec2(aside, down))
+  offset = offsets.first_where(
+    each => not lengths.any(label => label.overlaps(letter_box(at + each)))
+  ) else offsets[0]
+  lengths.retain(label => not label.overlaps(letter_box(at + offset)))
+  offset
+}
+
+fn letter_box(middle: Spot) -> TextBox {
+  (down, up) = (vec2(10.0, 8.0), vec2(10.0, -8.0))
+  [middle - down, middle + up, middle + down, middle - up]
+}
+
+fn wall_lengths(job: Job, floor: Floor, view: View) -> List<Label> {
+  var labels = List<Label>()
   outline = floor.outline.map(corner => view.place(corner))
   for i, wall in job.room.walls() {
     (from, to) = (outline[i], outline[(i + 1) % outline.size])
@@ -77,15 +109,14 @@ fn wall_lengths(job: Job, floor: Floor, view: View) -> Html {
     words = "{millimeters.to_fixed(0)} mm"
 
     // In a notch that narrows, it's the end of a label that reaches the floor.
-    if polygon.outline_crosses(outline, label_box(words, from, to)) { continue }
+    box = label_box(words, from, to)
+    if polygon.outline_crosses(outline, box) { continue }
+    if labels.any(label => label.overlaps(box)) { continue }
 
-    if wall_label(words, from, to) is some(label) { labels.push(label) }
+    if wall_label(words, from, to) is some(element) { labels.push(Label { element, box }) }
   }
 
-  """
-    <g id="wall-lengths" font-size="14" text-anchor="middle" stroke="white" stroke-width="5" stroke-linejoin="round" paint-order="stroke">
-    {labels}</g>
-    """
+  labels
 }
 
 // Returns the spot on the page that's this far out from the middle of a wall.
@@ -95,9 +126,9 @@ fn beside(from: Spot, to: Spot, gap: F64) -> Spot {
 
 fn label_width(words: Str) -> F64 { 9.0 * F64(words.size) }
 
-// Returns the part of the page that a wall's label and its white edging take up.
-fn label_box(words: Str, from: Spot, to: Spot) -> [Spot; 4] {
-  half = (to - from).scale(label_width(words) / 2.0 / (to - from).length())
+// Returns the part of the page that a wall's label and its white edging take up, in a wide font.
+fn label_box(words: Str, from: Spot, to: Spot) -> TextBox {
+  half = (to - from).scale((label_width(words) / 2.0 + 5.0) / (to - from).length())
   (near, far) = (beside(from, to, 8.0), beside(from, to, 26.0))
   [near - half, near + half, far + half, far - half]
 }

@@ -547,7 +547,7 @@ test "the lengths around a boxed-in corner can be read, and so can O beside a sh
   expect sheet.clashes() == []
 
   lengths = sheet.named("text", "wall-lengths").map(label => label.words).join(", ")
-  expect lengths == "3650 mm, 2650 mm, 350 mm, 3650 mm, 3000 mm"
+  expect lengths == "3650 mm, 2650 mm, 350 mm, 3650 mm, 3000 mm, 350 mm"
 }
 
 type Hundreds = Int where 2 <= it <= 20
