@@ -574,3 +574,17 @@ test "the letters A and O stay apart, wherever A is around O" {
   position = vec2(each(-0.15, -0.02, 0.0, 0.02, 0.15), each(-0.02, 0.02))
   expect sheet_of(job, search.choose(job, [position]), seed: 1).clashes() == []
 }
+
+fn Sheet.words_off_the_page(self) -> List<Text> {
+  [_, _, width, height] = numbers_in(@elements[0].get("viewBox"))[..] else panic("a box")
+  @elements
+    .filter(element => element.name == "text")
+    .filter(text => not text.text_box().all(spot => 0.0 < spot.x < width and 0.0 < spot.y < height))
+    .map(text => text.words)
+}
+
+test "the directions fit on the page for a room in a site's coordinates" {
+  room = Room.read("-530000000 -180000000\n-530000000 -180030000\n-529970000 -180030000")
+  sheet = sheet_for(Job { room, side: 3000.0, sliver_percent: 20 }, seed: 1)
+  expect sheet.words_off_the_page() == []
+}
