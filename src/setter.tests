@@ -588,3 +588,17 @@ test "the directions fit on the page for a room in a site's coordinates" {
   sheet = sheet_for(Job { room, side: 3000.0, sliver_percent: 20 }, seed: 1)
   expect sheet.words_off_the_page() == []
 }
+
+type Far = Int where -999_000_000 <= it <= 999_000_000
+
+test "all of the writing is on the page, however long the numbers that were entered" (
+  x: Far,
+  y: Far,
+  side: TenthsOfMillimeters,
+  seed: Int,
+) {
+  room = Room.read("{x} {y}\n{x + 3000} {y}\n{x} {y - 3000}")
+  sheet = sheet_for(Job { room, side: F64(side) / 7.0, sliver_percent: 100 }, seed)
+  expect sheet.words_off_the_page() == []
+  expect sheet.clashes() == []
+}
