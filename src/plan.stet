@@ -11,7 +11,7 @@ import ./summary
 
 const page_width = 1000
 const margin = 50
-const heading_height = 150
+const heading_height = 198
 const key_height = 170
 const chalk = "#7a1fa2"
 
@@ -35,7 +35,8 @@ pub fn svg(job: Job, choice: Choice, seed: Int) -> Text {
     <title>Penrose floor</title>
     <rect width="100%" height="100%" fill="white"/>
     <text x="{margin}" y="60" font-size="28" font-weight="bold">Penrose floor</text>
-    <text x="{margin}" y="88">Tiles of side {job.side} mm. {summary.search_outcome(choice, seed)}</text>
+    <text x="{margin}" y="88">Tiles of side {job.side} mm.</text>
+    <text x="{margin}" y="112">{summary.search_outcome(choice, seed)}</text>
     {view.draw(floor)}
     {marks}
     <g id="wall-lengths" font-size="14" text-anchor="middle" stroke="white" stroke-width="5" stroke-linejoin="round" paint-order="stroke">
@@ -61,7 +62,8 @@ fn setting_out(job: Job, floor: Floor, view: View, edit lengths: List<Label>) ->
   by_o = place_letter(o, -aside, edit lengths)
   """
     <g id="start">
-    <text x="{margin}" y="112">{first.directions(job)} The dashed line is parallel to the x axis.</text>
+    <text x="{margin}" y="136">{first.directions(job)}</text>
+    <text x="{margin}" y="160">The dashed line is parallel to the x axis.</text>
     <path clip-path="url(#room)" d="M0,{y} H{page_width}" stroke="{chalk}" stroke-width="1.5" stroke-dasharray="8 4" opacity="0.6"/>
     {marker("A", a, by_a, view)}{marker("O", o, by_o, view)}</g>
     """

@@ -54,5 +54,6 @@ test "a wall's length is outside the room, and never upside down" {
 
 test "the plan says where to start, and marks both points" {
   texts = texts_from(plan_of(:rectangle).1, "start")
-  expect texts[0].starts_with("Start at A, ") and texts[1] == "A" and texts[2] == "O"
+  expect texts[0].starts_with("Start at A, ") and texts[2] == "A" and texts[3] == "O"
+  expect texts[1] == "The dashed line is parallel to the x axis."
 }

@@ -152,8 +152,8 @@ test "the walls are the outline that was entered, to scale and not mirrored" (en
 test "the heading and every tile have the side that was entered" (entry: Entry) {
   sheet = entry.sheet()
   tenths = if entry.side % 10 == 0 { "" } else { ".{entry.side % 10}" }
-  heading = "Tiles of side {entry.side / 10}{tenths} mm. "
-  expect sheet.named("text", "").any(text => text.words.starts_with(heading))
+  heading = "Tiles of side {entry.side / 10}{tenths} mm."
+  expect sheet.named("text", "").any(text => text.words == heading)
   expect sheet.rhombuses().all(corners => sheet.shape_of(corners) is not none)
 }
 
