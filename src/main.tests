@@ -59,6 +59,13 @@ test "the plan never replaces the outline" with scenarios {
   })
 }
 
+test "the plan doesn't replace an outline that was piped in" with scenarios {
+  with_tool(() => {
+    _ = run_command("- -s 200 --tries 1 -o hall.txt", input: hall)
+    expect read_file("hall.txt") == hall
+  })
+}
+
 test "a plan that can't be saved exits with 3" with scenarios {
   with_tool(() => {
     expect run_command("hall.txt -s 200 --tries 1 -o nowhere/plan.svg")
