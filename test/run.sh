@@ -34,6 +34,30 @@ cmp printed.svg saved.svg
 expect_exit 2 "$PROGRAM" - --side 150 --out room.txt < room.txt
 expect_text room.txt '3600 2400'
 
+# Each of these gives the program kept.txt in another way.
+named() { "$PROGRAM" kept.txt "$@"; }
+redirected() { "$PROGRAM" - "$@" < kept.txt; }
+open_both_ways() { "$PROGRAM" - "$@" <> kept.txt; }
+piped() { cat kept.txt | "$PROGRAM" - "$@"; }
+piped_by_name() { cat kept.txt | "$PROGRAM" /dev/stdin "$@"; }
+
+# However the outline comes in, and whatever --out calls its file, it's left as it was.
+cp room.txt kept.txt
+ln -s kept.txt soft.txt
+ln kept.txt hard.txt
+for way in named redirected open_both_ways piped piped_by_name; do
+  for name in kept.txt "$PWD/kept.txt" soft.txt hard.txt; do
+    expect_exit 2 "$way" --side 600 --out "$name"
+    expect_text err "--out is the room's outline"
+    cmp room.txt kept.txt
+  done
+
+  # Any other file may be replaced, even one of the same size.
+  tr 0 x < room.txt > other.svg
+  expect_exit 0 "$way" --side 600 --out other.svg
+  expect_text other.svg '</svg>'
+done
+
 expect_exit 2 "$PROGRAM" missing --side 150
 expect_text err 'no such file or folder'
 
