@@ -28,7 +28,8 @@
   back. It may go either way around, and a corner that's repeated at once, or at the end, counts once.
 - Corners are within 1,000 km of 0 0, which is what exact arithmetic allows. A side is from 1 mm to
   1,000 km. The number of tiles has no limit but memory.
-- The plan is never saved over the outline that it was read from.
+- The plan is never saved over the outline that it was read from, or over an exact copy of it. If
+  another program changes the outline on its way through a pipe, its file isn't recognized.
 - The starting point is the left end of a tile edge that's parallel to the x axis, inside the room
   and nearest to the average of its corners. If there's no such point, the plan gives none.
 - A wall's length is left off the plan if it wouldn't fit, or would hide tiles or other writing.

@@ -27,24 +27,24 @@ Options is cli.Cli {
 
 type WouldReplaceOutline {}
 
-// Fails if saving the plan would destroy the outline, even one that standard input comes from.
-fn read_outline(path: Path?, out: Path?) -> List<u8> {
-  if path is some(named) {
-    if out is some(target) and io.is_same_file(named, target) { fail WouldReplaceOutline {} }
-    return io.reader(named).read_all()
-  }
+// Fails if saving the plan would destroy the outline.
+fn read_outline(path: Path?, out: Path?) -> Room {
+  entered = io.reader_or_stdin(path).read_all()
+  outline = Room.read(entered.utf8_lossy())
+  if holds(out, entered) { fail WouldReplaceOutline {} }
+  outline
+}
 
-  file = io.open_stdin() else return io.read_stdin()
-  if out is some(target) and io.stat(target) is some(stat) and stat.is_same_file(file.stat()) {
-    fail WouldReplaceOutline {}
-  }
-
-  file.read_all()
+// A pipe doesn't say which file it comes from, so the outline's file is known by what's in it.
+fn holds(out: Path?, entered: [u8]) -> Bool {
+  path = out else return false
+  stat = io.stat(path) else return false
+  stat.kind == :file and stat.size == entered.size and io.read(path) == entered
 }
 
 fn main() -> u8 {
   options = cli.read<Options>("penrose-floor") catch e { return cli.report(e) }
-  outline = Room.read(read_outline(options.room.path(), options.out?.path()).utf8_lossy()) catch e {
+  outline = read_outline(options.room.path(), options.out?.path()) catch e {
     return match e {
       room.OutlineError(mistake) => io.report(1, "penrose-floor: {mistake}")
       WouldReplaceOutline(_) => io.report(2, "penrose-floor: --out is the room's outline")
