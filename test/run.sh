@@ -58,6 +58,15 @@ for way in named redirected open_both_ways piped piped_by_name; do
   expect_text other.svg '</svg>'
 done
 
+# Whatever is wrong with the place that --out names, it's the plan that can't be written.
+ln -s loop loop
+for way in named redirected piped; do
+  for name in loop "$(printf '%0300d' 0)" nowhere/plan.svg room.txt/plan.svg .; do
+    expect_exit 3 "$way" --side 600 --out "$name"
+    expect_text err "the plan wasn't written"
+  done
+done
+
 expect_exit 2 "$PROGRAM" missing --side 150
 expect_text err 'no such file or folder'
 
