@@ -27,12 +27,9 @@ Options is cli.Cli {
 
 type WouldReplaceOutline {}
 
-// Fails if saving the plan would destroy the outline.
-fn read_outline(path: Path?, out: Path?) -> Room {
-  entered = io.reader_or_stdin(path).read_all()
-  outline = Room.read(entered.utf8_lossy())
+fn save_plan(svg: Str, out: Path?, entered: [u8]) {
   if holds(out, entered) { fail WouldReplaceOutline {} }
-  outline
+  io.save_or_print(out, add => add(svg))
 }
 
 // A pipe doesn't say which file it comes from, so the outline's file is known by what's in it.
@@ -44,19 +41,19 @@ fn holds(out: Path?, entered: [u8]) -> Bool {
 
 fn main() -> u8 {
   options = cli.read<Options>("penrose-floor") catch e { return cli.report(e) }
-  outline = read_outline(options.room.path(), options.out?.path()) catch e {
-    return match e {
-      room.OutlineError(mistake) => io.report(1, "penrose-floor: {mistake}")
-      WouldReplaceOutline(_) => io.report(2, "penrose-floor: --out is the room's outline")
-      io.Error(reason) => io.report(2, "penrose-floor: {reason}")
-    }
+  entered = io.reader_or_stdin(options.room.path()).read_all() catch e {
+    return io.report(2, "penrose-floor: {e}")
   }
 
+  outline = Room.read(entered.utf8_lossy()) catch e { return io.report(1, "penrose-floor: {e}") }
   job = Job { room: outline, side: options.side, sliver_percent: options.sliver }
   choice = search.choose(job, search.positions(options.seed, options.tries))
   svg = plan.svg(job, choice, options.seed)
-  io.save_or_print(options.out?.path(), add => add(svg)) catch e {
-    return io.report(3, "penrose-floor: the plan wasn't written: {e}")
+  save_plan(svg, options.out?.path(), entered) catch e {
+    return match e {
+      WouldReplaceOutline(_) => io.report(2, "penrose-floor: --out is the room's outline")
+      io.Error(reason) => io.report(3, "penrose-floor: the plan wasn't written: {reason}")
+    }
   }
 
   io.print_error(summary.report(job, choice, options.seed))
