@@ -57,6 +57,12 @@ test "a sliver is a piece with less than the given share of its tile" (percent: 
   expect floor.counts().slivers == slivers
 }
 
+test "a share of 0% leaves no sliver in a room that's thinner than rounding" {
+  room = Room.read("-1000000000 -1000000000\n1000000000 999999999\n999999999 999999998")
+  job = Job { room, side: 1e9, sliver_percent: 0 }
+  expect job.lay(vec2(3.3, 7.1).scale(F64(each(1..10)))).counts().slivers == 0
+}
+
 test "a thin partition cuts some tiles in two" {
   floor = Sample.partitioned.job(200.0).lay(vec2(3.3, 7.1))
   expect floor.tiles.any(laid => laid.outlines().size == 2)
