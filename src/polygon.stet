@@ -12,6 +12,9 @@ fn next_corner(polygon: [Spot], at: Int) -> Spot {
 fn leftness(spot: Spot, from: Spot, to: Spot) -> F64 { (to - from).cross(spot - from) }
 
 pub fn area(polygon: [Spot]) -> F64 {
+  // Even rounding can't make a piece less than 0% of its tile.
+  claim not (result < 0.0)
+
   var twice = 0.0
   for i, corner in polygon {
     twice += leftness(next_corner(polygon, i), polygon[0], corner)
