@@ -20,7 +20,7 @@ pub fn area(polygon: [Spot]) -> F64 {
     twice += leftness(next_corner(polygon, i), polygon[0], corner)
   }
 
-  twice / 2.0
+  if twice < 0.0 { 0.0 } else { twice / 2.0 }
 }
 
 // Returns the average of the corners.
