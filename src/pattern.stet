@@ -45,6 +45,11 @@ pub fn levels_to_cover(reach: F64) -> Int {
 
 spec fn Pending.leads_to(self, half: Triangle) -> Bool { @half.triangle().leads_to(half, @levels) }
 
+// Whether this half comes up as the wheel is subdivided so many times.
+spec fn Pending.is_in_wheel(self, levels: Int) -> Bool {
+  0 <= @levels <= levels and @half.is_in_level(levels - @levels)
+}
+
 // Adds this half's children to the list.
 fn Pending.subdivide(self, edit pending: List<Pending>) {
   require @levels > 0
@@ -74,18 +79,19 @@ fn Pending.subdivide(self, edit pending: List<Pending>) {
 }
 
 // Whether `touches` is false of the bounds of this half, or of a larger one that it comes from.
-spec fn is_refused(half: Triangle, touches: fn(Disc) -> Bool) -> Bool {
+// Only the wheel's own halves count. Far beyond them the bounds overflow, and may touch nothing.
+spec fn is_refused(half: Triangle, levels: Int, touches: fn(Disc) -> Bool) -> Bool {
   any larger: Pending {
-    larger.levels >= 0 and larger.leads_to(half) and not touches(larger.bounds())
+    larger.is_in_wheel(levels) and larger.leads_to(half) and not touches(larger.bounds())
   }
 }
 
 // Whether this half's tile lies across the wheel's rim, or has a half that's refused.
 pub spec fn is_left_out(half: Triangle, levels: Int, touches: fn(Disc) -> Bool) -> Bool {
   penrose.rim(levels).has(half.base())
-    or is_refused(half, touches)
+    or is_refused(half, levels, touches)
     or penrose.level(levels)
-      .any(other => other.base() == half.base().facing() and is_refused(other, touches))
+      .any(other => other.base() == half.base().facing() and is_refused(other, levels, touches))
 }
 
 // Pairs halves into tiles. A half waits under its base until the one across that base comes.
@@ -128,16 +134,16 @@ pub fn tiles_over(reach: F64, touches: fn(Disc) -> Bool) -> List<Tile> {
   }
 
   while pending.pop() is some(next) {
-    invariant every each in pending {
-      0 <= each.levels <= levels and each.half.is_in_level(levels - each.levels)
-    }
+    invariant every each in pending { each.is_in_wheel(levels) }
 
     invariant every half: Triangle {
       if joiner.has(half) { penrose.level(levels).has(half) }
     }
 
     invariant every half in penrose.level(levels) {
-      is_refused(half, touches) or pending.any(each => each.leads_to(half)) or joiner.has(half)
+      is_refused(half, levels, touches)
+        or pending.any(each => each.leads_to(half))
+        or joiner.has(half)
     }
 
     if not touches(next.bounds()) { continue }
