@@ -2,11 +2,18 @@
 
 ## Open questions
 - **What is a sliver?** The spec doesn't say. Here it's a cut piece with less than 20% of its
-  tile's area, and `--sliver` changes that share. A piece's width isn't looked at.
+  tile's area, and `--sliver` changes that share. A piece's width isn't looked at, though it could
+  be instead: in the README's kitchen, a piece 64 mm wide is a sliver, and one of 46 mm isn't.
+- **Should a piece that grout would replace count?** Here it's a sliver, and a tile to buy. One of
+  the kitchen's ten is under 3 mm wide. A least width could leave such pieces out.
 - **What is a cut?** Ties go to "fewer cuts", which is read as fewer cut tiles, however many
   strokes of the saw each takes.
 - **May the pattern turn?** The spec speaks only of shifting it, so it doesn't. One of its five
-  edge directions always runs along the outline's x axis.
+  edge directions always runs along the outline's x axis. Trying turns too could leave fewer
+  slivers: with 200 mm tiles and 2,000 tries, 1200 by 6000 mm leaves 4, and 6000 by 1200 leaves none.
+- **Should every plan have a starting point?** A is always the left end of an edge along the x axis,
+  and a room that's only a tile or two across often has none, as with 600 mm tiles in a 900 mm
+  square. The plan could then start from any corner, or from where an edge meets a wall.
 
 ## Rules that must always hold
 1. Tiles meet edge to edge, and cover the whole room with no gap and no overlap.

@@ -39,7 +39,8 @@ outline from standard input:
 
 It exits with 1 if the outline isn't a room, 2 for a wrong option or an outline that can't be read,
 and 3 if the plan can't be written. Time and memory grow with the number of tiles: on four cores,
-74,000 took 3 seconds, and 1.2 million took 45 seconds and 1 GB.
+74,000 took 3 seconds, and 1.2 million took 45 seconds and 1 GB. Time also grows with the number of
+corners: a round room of 4,500 tiles took 2 seconds with 360 of them, and 20 with 5,760.
 
 ## What's proved
 These hold for every room and position, in any run that finishes. They're about the tiles in their
@@ -71,9 +72,10 @@ These are about a floor once it's been cut. Finding the pieces and their areas i
 - Nothing about the picture is proved. Tests read the finished SVG of several rooms, at generated
   sides and seeds, and measure it against what was entered: the walls and their lengths, each tile's
   size and color, the key, each arc's curve, the slivers and their rings, A, O and the chalk line.
-  They use a small SVG reader of their own, and not a browser.
-- Reading the outline, the options, the printed report, and that a seed gives the same plan again
-  are tested.
+  They check that no mark hides a tile, and that writing stays on the page and off other writing.
+  They use a small SVG reader of their own, which estimates letters' widths, and not a browser.
+- Reading the outline, that the plan isn't saved over it, the options, the printed report, and that
+  a seed gives the same plan again are tested.
 
 ## The code
 From the bottom up, src/ has `lattice` (exact corners), `halves` (subdivision), `tiles` (rhombuses
