@@ -1,43 +1,52 @@
 # Notes
 
 ## Open questions
-- **What is a sliver?** The spec doesn't say. Here it's a cut piece with less than 20% of its
-  tile's area, and `--sliver` changes that share. A piece's width isn't looked at, though it could
-  be instead: in the README's kitchen, a piece 64 mm wide is a sliver, and one of 46 mm isn't.
-- **Should a piece that grout would replace count?** Here it's a sliver, and a tile to buy. One of
-  the kitchen's ten is under 3 mm wide. A least width could leave such pieces out.
-- **What is a cut?** Ties go to "fewer cuts", which is read as fewer cut tiles, however many
-  strokes of the saw each takes.
-- **May the pattern turn?** The spec speaks only of shifting it, so it doesn't. One of its five
-  edge directions always runs along the outline's x axis. Trying turns too could leave fewer
-  slivers: with 200 mm tiles and 2,000 tries, 1200 by 6000 mm leaves 4, and 6000 by 1200 leaves none.
-- **Should every plan have a starting point?** A is always the left end of an edge along the x axis,
-  and a room that's only a tile or two across often has none, as with 600 mm tiles in a 900 mm
-  square. The plan could then start from any corner, or from where an edge meets a wall.
+- **Which obstacle is the first faulty one, when two clash?** Here both are faulty. So if 1 clashes
+  with 3, and 2 is outside the room, the message is about 1 and 3. An obstacle that isn't a shape,
+  with too few corners or sides that meet, clashes with nothing, and is reported in its own turn.
 
 ## Rules that must always hold
-1. Tiles meet edge to edge, and cover the whole room with no gap and no overlap.
+1. Tiles meet edge to edge. Nothing is laid under an obstacle, and all the rest of the room is
+   covered, with no gap and no overlap.
 2. Every tile is the thick or the thin rhombus, with the side length that I entered.
 3. An arc that reaches a tile's edge carries on in the next tile, in the same color.
 4. A corner that tiles share is exactly one point, with the same whole-number coordinates in each.
-5. Of the positions tried, I get the one with the fewest slivers, and of those the fewest cuts.
+5. Of the positions tried, I get the one with the fewest slivers, and of those the fewest cuts, with
+   the obstacles in place.
 6. The counts of whole tiles, cut tiles and slivers are those of the plan that I lay from.
 7. The same room, options and seed give me the same plan again.
+8. At the same position, an obstacle changes only the tiles that it takes some part of.
 
 ## Other rules that a user would notice
+- A sliver goes by its area, less any holes, and not by its width. A piece counts however small it is.
+- "Fewer cuts" means fewer cut tiles, however many strokes of the saw each takes.
+- The pattern is shifted and never turned, so one of its edge directions runs along the x axis.
+- A seed gives the same positions with obstacles as without, and the pattern carries on behind them.
 - If positions tie on both slivers and cuts, the one that was tried first wins.
 - More tries with the same seed begin with the same positions, so they never give a worse floor.
 - Each cut tile is counted as a new tile. Offcuts aren't reused, and nothing is added for breakage.
-- A tile that a wall divides into several pieces is one cut tile, and each piece may be a sliver.
-- There's no tolerance: a tile that a wall barely nicks is cut, and a gap that grout would fill is a
+- A tile that loses any part is one cut tile, however many walls and obstacles cut it. Each connected
+  part that's left is a piece, and may be a sliver. An obstacle inside a tile makes a hole in it.
+- A tile that's wholly under an obstacle isn't laid or counted.
+- There's no tolerance: a tile that's barely nicked is cut, and a gap that grout would fill is a
   sliver.
-- A room is one outline, so it has no pillars or islands. Its walls may not cross, touch or double
-  back. It may go either way around, and a corner that's repeated at once, or at the end, counts once.
+- The sides of a room or an obstacle may not cross, touch or double back. They may go either way
+  around, and a corner that's repeated at once, or at the end, counts once.
+- An obstacle is strictly inside the room, and neither touches another nor lies inside one. If it
+  meets a wall, the message says to draw it into the room's outline.
+- Only one fault is reported: a bad line anywhere, or else the room's, or else that of the first
+  faulty obstacle, as `obstacle N`. Where two clash, both are named.
 - Corners are within 1,000 km of 0 0, which is what exact arithmetic allows. A side is from 1 mm to
   1,000 km. The number of tiles has no limit but memory.
 - The plan is never saved over the outline that it was read from, or over an exact copy of it. If
   another program changes the outline on its way through a pipe, its file isn't recognized.
-- The starting point is the left end of a tile edge that's parallel to the x axis, inside the room
-  and nearest to the average of its corners. If there's no such point, the plan gives none.
-- A wall's length is left off the plan if it wouldn't fit, or would hide tiles or other writing.
+- The starting point is the left end of a tile edge that's parallel to the x axis, on the floor and
+  nearest to the average of the room's own corners. If there's no such point, the plan gives none.
+- A wall's length is written outside the room, and an obstacle's lengths inside it. One is left off
+  if it wouldn't fit, or would hide tiles or other writing.
+- An obstacle is gray and edged like a wall, and hides no sliver. Offcuts are outlined inside it, but
+  no tile, arc or chalk line shows there. A narrow one's edge is thinner, to leave some gray.
+- A sliver's ring is around the average of its corners. If an obstacle cuts its tile and that spot is
+  off the piece, the ring is around a spot on the piece.
+- The report's `Obstacles: N` line, and their entry in the key, are only there if there are any.
 - A, O and the chalk line are see-through, so that they hide no tile however large the floor is.
