@@ -4,6 +4,10 @@ import vectors { Vec2 }
 pub type Spot = Vec2<F64>
 pub type Polygon = List<Spot>
 
+// A polygon less its holes, which are inside it and apart. A hole's corners go clockwise, so the
+// region is to the left of every side.
+pub data Region { outline: Polygon, holes: List<Polygon> = [] }
+
 fn next_corner(polygon: [Spot], at: Int) -> Spot {
   polygon[if at + 1 == polygon.size { 0 } else { at + 1 }]
 }
@@ -15,12 +19,26 @@ pub fn area(polygon: [Spot]) -> F64 {
   // Even rounding can't make a piece less than 0% of its tile.
   claim not (result < 0.0)
 
+  signed = signed_area(polygon)
+  if signed < 0.0 { 0.0 } else { signed }
+}
+
+pub fn Region.area(self) -> F64 {
+  claim not (result < 0.0)
+
+  var left = area(@outline)
+  for hole in @holes { left += signed_area(hole) }
+  if left < 0.0 { 0.0 } else { left }
+}
+
+// This is negative if the corners go clockwise.
+fn signed_area(polygon: [Spot]) -> F64 {
   var twice = 0.0
   for i, corner in polygon {
     twice += leftness(next_corner(polygon, i), polygon[0], corner)
   }
 
-  if twice < 0.0 { 0.0 } else { twice / 2.0 }
+  twice / 2.0
 }
 
 // Returns the average of the corners.
@@ -42,6 +60,10 @@ pub fn contains(polygon: [Spot], spot: Spot) -> Bool {
   }
 
   is_inside
+}
+
+pub fn Region.contains(self, spot: Spot) -> Bool {
+  contains(@outline, spot) and not @holes.any(hole => contains(hole, spot))
 }
 
 pub fn outline_is_within(polygon: [Spot], distance: F64, spot: Spot) -> Bool {
@@ -89,6 +111,48 @@ fn pieces_left_of(polygon: [Spot], from: Spot, to: Spot) -> List<Polygon> {
     polygon.find_where(corner => leftness(corner, from, to) <= 0.0) else return [copy polygon]
 
   link_along(runs_left_of(polygon, from, to, start: outside), to - from)
+}
+
+// Returns each separate piece of the region that's inside a convex shape.
+pub fn Region.pieces_inside(self, convex: [Spot]) -> List<Region> {
+  if @holes.is_empty() {
+    return pieces_inside(@outline, convex).map(outline => Region { outline })
+  }
+
+  var borders = @borders()
+  for i, from in convex {
+    borders = borders_left_of(borders, from, next_corner(convex, i))
+  }
+
+  // Rounding can turn a very thin hole inside out, so one that wasn't cut is known by its corners.
+  var pieces = List<Region>(), holes = List<Polygon>()
+  for border in take borders {
+    is_hole = signed_area(border) < 0.0 or @holes.has(border)
+    if is_hole { holes.push(border) } else { pieces.push(Region { outline: border }) }
+  }
+
+  // A corner may be on its piece's outline, so a hole goes to the piece that has most of them.
+  for hole in take holes {
+    around = pieces.find_max_by(piece => hole.count(corner => contains(piece.outline, corner)))
+    if around is some(at) { pieces[at].holes.push(hole) }
+  }
+
+  pieces
+}
+
+pub fn Region.borders(self) -> List<Polygon> { [copy @outline] + @holes }
+
+// A hole that the line goes through opens out, and becomes a part of the outlines around it.
+fn borders_left_of(borders: [Polygon], from: Spot, to: Spot) -> List<Polygon> {
+  var uncut = List<Polygon>(), runs = List<List<Spot>>()
+  for border in borders {
+    match border.find_where(corner => leftness(corner, from, to) <= 0.0) {
+      some(outside) => runs.append(runs_left_of(border, from, to, start: outside))
+      none => uncut.push(border)
+    }
+  }
+
+  link_along(runs, to - from) + uncut
 }
 
 // Returns the stretches of outline that are left of the line, each from where it crosses the line
