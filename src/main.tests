@@ -99,6 +99,33 @@ test "an outline that isn't a room exits with 1" with scenarios {
   })
 }
 
+const post = "obstacle\n200 200\n300 200\n300 300\n200 300\n"
+
+test "a faulty obstacle exits with 1, and no plan is written" with scenarios {
+  (obstacles, message) = each(
+    (
+      "obstacle\n500 0\n1100 0\n1100 400\n500 400\n",
+      "obstacle 1 meets the wall from (0, 0) to (2000, 0), so draw it into the room's outline",
+    ),
+    (
+      post + "obstacle\n2500 200\n2800 200\n2800 500\n2500 500\n",
+      "obstacle 2 isn't inside the room",
+    ),
+    (
+      "obstacle\n900 700\n1000 700\n1000 800\n900 800\n"
+        + "obstacle\n600 400\n1400 400\n1400 1100\n600 1100\n",
+      "obstacle 1 lies inside obstacle 2",
+    ),
+    (post + "obstacle\n900 700\n1200 700\n", "obstacle 2 needs at least three corners"),
+  )
+
+  with_tool(() => {
+    expect run_command("- -s 200", input: hall + obstacles) == refusal(1, message)
+    expect run_command("- -s 200 -o plan.svg", input: hall + obstacles) == refusal(1, message)
+    expect read_file("plan.svg") is none
+  })
+}
+
 test "a missing file or a wrong option exits with 2" with scenarios {
   with_tool(() => {
     expect run_command("x -s 200") == refusal(2, "\"x\": no such file or folder")

@@ -1,4 +1,5 @@
-// A room's outline, as the tile setter enters it. All of its checks use exact arithmetic.
+// A room's outline and its obstacles, as the tile setter enters them. All of the checks here use
+// exact arithmetic.
 
 // This is as far as the products in `bend` can go in 64 bits.
 pub type Millimeters = Int where -1_000_000_000 <= it <= 1_000_000_000
@@ -6,8 +7,9 @@ pub type Millimeters = Int where -1_000_000_000 <= it <= 1_000_000_000
 pub data Corner { x: Millimeters, y: Millimeters }
 pub data Wall { from: Corner, to: Corner }
 
-// The corners go counterclockwise, and no two walls meet except at the corner between them.
-pub type Room { pub readonly corners: List<Corner> }
+// The corners go counterclockwise and each obstacle's go clockwise, so the floor is to the left of
+// every wall. No two walls meet except at the corner between them.
+pub type Room { pub readonly corners: List<Corner>, pub readonly obstacles: List<List<Corner>> }
   claim @corners.size >= 3
 
 pub type OutlineError =
@@ -15,6 +17,17 @@ pub type OutlineError =
   | too_far(line: Int)
   | too_few_corners
   | walls_meet(Wall, Wall)
+  | bad_obstacle(number: Int, ObstacleFault)
+
+// Obstacles are numbered from 1, in the order that they were entered.
+pub type ObstacleFault =
+  | too_few_corners
+  | sides_meet(Wall, Wall)
+  | meets_wall(Wall)
+  | outside_room
+  | meets(other: Int)
+  | inside(other: Int)
+  | around(other: Int)
 
 pub Corner is Shown {
   fn text(self) -> LogLine { "({@x}, {@y})" }
@@ -28,19 +41,41 @@ OutlineError is Shown {
       :too_few_corners => "a room needs at least three corners"
       :walls_meet(a, b) =>
         "the wall from {a.from} to {a.to} runs into the one from {b.from} to {b.to}"
+      :bad_obstacle(number, fault) => "obstacle {number} {fault}"
     }
   }
 }
 
-// Reads one corner from each line. A # begins a comment.
+ObstacleFault is Shown {
+  fn text(self) -> LogLine {
+    match self {
+      :too_few_corners => "needs at least three corners"
+      :sides_meet(a, b) =>
+        "has a side from {a.from} to {a.to} that runs into the one from {b.from} to {b.to}"
+      :meets_wall(wall) =>
+        "meets the wall from {wall.from} to {wall.to}, so draw it into the room's outline"
+      :outside_room => "isn't inside the room"
+      :meets(other) => "touches or overlaps obstacle {other}"
+      :inside(other) => "lies inside obstacle {other}"
+      :around(other) => "has obstacle {other} inside it"
+    }
+  }
+}
+
+// Reads one corner from each line. The word "obstacle" begins an obstacle, and a # a comment.
 pub fn Room.read(outline: Str) -> Room {
-  var corners = List<Corner>()
+  var corners = List<Corner>(), obstacles = List<List<Corner>>()
   for index, line in outline.trim_prefix("\u{feff}").lines() {
     (entry, _) = line.cut('#')
-    if not entry.is_blank() { corners.push(read_corner(entry, line: index + 1)) }
+    if entry.trim() == "obstacle" {
+      obstacles.push([])
+    } else if not entry.is_blank() {
+      edit current = if obstacles.is_empty() { corners } else { obstacles[obstacles.size - 1] }
+      current.push(read_corner(entry, line: index + 1))
+    }
   }
 
-  Room(corners)
+  Room(corners, obstacles)
 }
 
 fn read_corner(entry: Str, line: Int) -> Corner {
@@ -53,15 +88,28 @@ fn read_millimeters(word: Str, line: Int) -> Millimeters {
   Millimeters.of(number) else fail OutlineError.too_far(line)
 }
 
-// Takes the corners in order, either way around. The first may be repeated at the end.
-pub fn Room.new(take corners: List<Corner>) -> Room {
-  corners.dedup()
-  if corners.size > 1 and corners.first() == corners.last() { _ = corners.pop() }
+// Takes each outline's corners in order, either way around. The first may be repeated at the end.
+pub fn Room.new(take corners: List<Corner>, take obstacles: List<List<Corner>> = []) -> Room {
+  drop_repeats(edit corners)
   if corners.size < 3 { fail OutlineError.too_few_corners }
 
-  check_walls(walls_between(corners))
+  walls = walls_between(corners)
+  if meeting_pair(walls) is some((a, b)) { fail OutlineError.walls_meet(a, b) }
+
+  for edit obstacle in obstacles { drop_repeats(edit obstacle) }
+  check_obstacles(obstacles.map(obstacle => walls_between(obstacle)), walls)
+
   if is_clockwise(corners) { corners[1..].reverse() }
-  Room { corners }
+  for edit obstacle in obstacles {
+    if not is_clockwise(obstacle) { obstacle[1..].reverse() }
+  }
+
+  Room { corners, obstacles }
+}
+
+fn drop_repeats(edit corners: List<Corner>) {
+  corners.dedup()
+  if corners.size > 1 and corners.first() == corners.last() { _ = corners.pop() }
 }
 
 pub fn Room.walls(self) -> List<Wall> { walls_between(@corners) }
@@ -70,17 +118,66 @@ fn walls_between(corners: [Corner]) -> List<Wall> {
   List.filled_by(corners.size, i => Wall { from: corners[i], to: corners[(i + 1) % corners.size] })
 }
 
-fn check_walls(walls: [Wall]) {
+// Returns the first two walls of an outline that cross, touch or double back.
+fn meeting_pair(walls: [Wall]) -> (Wall, Wall)? {
   for i, wall in walls {
     next = walls[(i + 1) % walls.size]
     doubles_back = wall.has(next.to) or next.has(wall.from)
-    if doubles_back { fail OutlineError.walls_meet(wall, next) }
+    if doubles_back { return (wall, next) }
 
     // The first wall is next to the last.
     for j in i + 2..(if i == 0 { walls.size - 1 } else { walls.size }) {
-      if wall.meets(walls[j]) { fail OutlineError.walls_meet(wall, walls[j]) }
+      if wall.meets(walls[j]) { return (wall, walls[j]) }
     }
   }
+
+  none
+}
+
+// Fails for the first obstacle that's faulty. Where two clash, both are.
+fn check_obstacles(obstacles: [List<Wall>], walls: [Wall]) {
+  shape_faults = obstacles.map(sides => shape_fault(sides))
+  for i, sides in obstacles {
+    if (shape_faults[i] else place_fault(sides, walls)) is some(fault) {
+      fail OutlineError.bad_obstacle(i + 1, fault)
+    }
+
+    for j in i + 1..obstacles.size {
+      if shape_faults[j] is none and clash(sides, obstacles[j], number: j + 1) is some(fault) {
+        fail OutlineError.bad_obstacle(i + 1, fault)
+      }
+    }
+  }
+}
+
+fn shape_fault(sides: [Wall]) -> ObstacleFault? {
+  if sides.size < 3 { return :too_few_corners }
+  (a, b) = try meeting_pair(sides)
+  :sides_meet(a, b)
+}
+
+// Where two outlines don't meet, one corner shows whether all of one is inside the other.
+fn place_fault(sides: [Wall], walls: [Wall]) -> ObstacleFault? {
+  if walls.first_where(wall => wall.meets_any(sides)) is some(wall) { return :meets_wall(wall) }
+  if encloses(walls, sides[0].from) { none } else { :outside_room }
+}
+
+// Returns what's wrong between an obstacle and another, which has this number.
+fn clash(sides: [Wall], other: [Wall], number: Int) -> ObstacleFault? {
+  if sides.any(side => side.meets_any(other)) { return :meets(number) }
+  if encloses(other, sides[0].from) { return :inside(number) }
+  if encloses(sides, other[0].from) { :around(number) } else { none }
+}
+
+// Whether a corner that isn't on any of these walls is inside them. If it is, an odd number of them
+// pass to its right.
+fn encloses(walls: [Wall], corner: Corner) -> Bool {
+  to_its_right = walls.count(wall => {
+    is_level = (wall.from.y > corner.y) != (wall.to.y > corner.y)
+    is_level and (bend(wall.from, wall.to, corner) > 0) == (wall.to.y > wall.from.y)
+  })
+
+  to_its_right % 2 == 1
 }
 
 // Returns 1 if going from a by b to c turns left, -1 if it turns right, and 0 if they're in line.
@@ -99,6 +196,8 @@ fn Wall.meets(self, other: Wall) -> Bool {
     and bend(other.from, other.to, @from) * bend(other.from, other.to, @to) < 0
   crosses or @has(other.from) or @has(other.to) or other.has(@from) or other.has(@to)
 }
+
+fn Wall.meets_any(self, others: [Wall]) -> Bool { others.any(other => @meets(other)) }
 
 // The leftmost corner points outward, so the outline turns there the way that it goes around.
 fn is_clockwise(corners: [Corner]) -> Bool {

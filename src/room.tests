@@ -118,3 +118,117 @@ test "an outline is accepted just if it's a room, and keeps its corners" (
     expect room.corners == entered or room.corners[1..].reversed() == entered[1..]
   }
 }
+
+const hall = "0 0\n20 0\n20 20\n0 20\n"
+
+fn square(x: Int, y: Int, size: Int) -> Text {
+  "obstacle\n{x} {y}\n{x + size} {y}\n{x + size} {y + size}\n{x} {y + size}\n"
+}
+
+fn obstacles_of(outline: Str) -> List<Text> {
+  Room.read(outline).obstacles.map(each => each.map(corner => "{corner.x},{corner.y}").join(" "))
+}
+
+fn complaint(outline: Str) -> Text {
+  _ = Room.read(outline) catch e { return "{e}" }
+  "none"
+}
+
+test "an obstacle is entered as the room is, and goes clockwise" {
+  first = " obstacle\t# a post\r\n\r\n1 1\n5 1  # a corner\n5 1\n1 5\n1 1\n"
+  outline = hall + first + "obstacle\n9 9\n9 12\n12 9"
+  expect obstacles_of(outline) == ["1,1 1,5 5,1", "9,9 9,12 12,9"]
+  expect corners_of(outline) == "0,0 20,0 20,20 0,20"
+}
+
+test "a bad line comes before any other fault, and the room's before an obstacle's" {
+  expect Room.read(hall + "obstacle\n" + each("obstacle 2", "Obstacle", "5")) fails :not_a_corner(6)
+  expect Room.read(hall + "obstacle\n0 1000000001") fails :too_far(6)
+  expect Room.read(square(1, 1, 5)) fails :too_few_corners
+  expect Room.read("0 0\n5 5\n5 0\n0 5\nobstacle") fails :walls_meet(_, _)
+}
+
+test "an obstacle needs three corners, and sides that don't meet" {
+  expect complaint(hall + "obstacle\n" + each("", "1 1", "1 1\n5 5\n1 1", square(1, 1, 5)))
+    == "obstacle 1 needs at least three corners"
+  expect complaint(hall + "obstacle\n1 1\n5 5\n5 1\n1 5")
+    == "obstacle 1 has a side from (1, 1) to (5, 5) that runs into the one from (5, 1) to (1, 5)"
+  expect Room.read(hall + "obstacle\n1 1\n5 1\n9 1") fails :bad_obstacle(1, :sides_meet(_, _))
+}
+
+test "an obstacle that meets a wall belongs in the room's outline" {
+  obstacle = each(square(5, 0, 5), square(5, -2, 5), square(5, -5, 5), "obstacle\n5 0\n6 3\n4 3")
+  expect complaint(hall + obstacle)
+    == "obstacle 1 meets the wall from (0, 0) to (20, 0), so draw it into the room's outline"
+}
+
+test "an obstacle may not be beside the room, around it or across a notch" {
+  expect complaint(hall + each(square(-9, 0, 5), square(-1, -1, 22)))
+    == "obstacle 1 isn't inside the room"
+
+  notched = "0 0\n8 0\n8 15\n12 15\n12 0\n20 0\n20 20\n0 20\n"
+  expect complaint(notched + square(9, 1, 2)) == "obstacle 1 isn't inside the room"
+  expect Room.read(notched + square(6, 1, 8)) fails :bad_obstacle(1, :meets_wall(_))
+}
+
+test "where two obstacles clash, both are named" {
+  expect complaint(hall + square(1, 1, 5) + each(square(6, 6, 5), square(3, 3, 5), square(1, 1, 5)))
+    == "obstacle 1 touches or overlaps obstacle 2"
+  expect complaint(hall + square(2, 2, 1) + square(1, 1, 5)) == "obstacle 1 lies inside obstacle 2"
+  expect complaint(hall + square(1, 1, 5) + square(2, 2, 1))
+    == "obstacle 1 has obstacle 2 inside it"
+}
+
+test "the first faulty obstacle is named" {
+  (good, outside) = (square(1, 1, 5), square(30, 0, 5))
+  expect complaint(hall + good + outside + "obstacle") == "obstacle 2 isn't inside the room"
+  expect complaint(hall + good + outside + good) == "obstacle 1 touches or overlaps obstacle 3"
+  expect complaint(hall + good + "obstacle\n2 2\n3 3") == "obstacle 2 needs at least three corners"
+}
+
+test "an obstacle may stand in the bay of another" {
+  bay = "obstacle\n1 1\n9 1\n9 9\n7 9\n7 3\n3 3\n3 9\n1 9\n"
+  expect obstacles_of(hall + bay + square(4, 4, 2)).size == 2
+}
+
+test "the largest obstacle doesn't overflow" {
+  far = 1_000_000_000
+  room = square(-far, -far, 2 * far).trim_prefix("obstacle")
+  expect obstacles_of(room + square(1 - far, 1 - far, 2 * far - 2)).size == 1
+}
+
+type Step = Int where -1 <= it <= 10
+type Reach = Int where 1 <= it <= 4
+
+// The points of the grid that are in a diamond, or on its sides. The grid has half steps, since
+// that's where two diamonds' sides can cross.
+fn diamond_points(x: Int, y: Int, reach: Int) -> Set<(Int, Int)> {
+  var points = Set<(Int, Int)>()
+  for i in -2 * reach..=2 * reach {
+    for j in -2 * reach..=2 * reach {
+      if i.abs() + j.abs() <= 2 * reach { points.add((2 * x + i, 2 * y + j)) }
+    }
+  }
+
+  points
+}
+
+test "obstacles are accepted just if each is strictly inside, and shares no point with another" (
+  diamonds: List<(Step, Step, Reach)>,
+) {
+  var outline = "-3 -3\n12 -3\n12 12\n-3 12\n", covered = List<Set<(Int, Int)>>()
+  for (x, y, reach) in diamonds.first_items(4) {
+    outline.add("obstacle\n{x - reach} {y}\n{x} {y - reach}\n{x + reach} {y}\n{x} {y + reach}\n")
+    covered.push(diamond_points(x, y, reach))
+  }
+
+  first_faulty = covered.find_where(points => {
+    points.any(((x, y)) => not (-6 < x < 24 and -6 < y < 24))
+      or covered.count(other => other.has_any(points)) > 1
+  })
+
+  match first_faulty {
+    some(index) => expect complaint(outline).starts_with("obstacle {index + 1} ")
+    none => expect obstacles_of(outline).size == covered.size
+  }
+}
