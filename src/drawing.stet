@@ -106,7 +106,7 @@ fn View.tiles(self, floor: Floor, kind: Kind) -> Html {
     if laid.tile.kind() != kind { continue }
     match laid.fit {
       :whole => whole.push(@polygon(laid.tile.shape()))
-      :cut(pieces) => cut.push("<g>{pieces.map(piece => @polygon(piece.outline))}</g>")
+      :cut(pieces) => cut.push("<g>{pieces.map(piece => @polygon(piece.region.outline))}</g>")
     }
   }
 
@@ -120,7 +120,7 @@ fn View.tiles(self, floor: Floor, kind: Kind) -> Html {
 }
 
 fn View.slivers(self, floor: Floor) -> Html {
-  shapes = floor.slivers().map(sliver => @polygon(sliver))
+  shapes = floor.slivers().map(sliver => @polygon(sliver.region.outline))
   "<g id=\"slivers\" fill=\"{sliver_fill}\">\n{shapes}</g>\n"
 }
 
@@ -128,7 +128,7 @@ fn View.slivers(self, floor: Floor) -> Html {
 fn View.sliver_rings(self, floor: Floor) -> Html {
   var rings = List<Html>()
   for sliver in floor.slivers() {
-    middle = @place(polygon.middle(sliver))
+    middle = @place(polygon.middle(sliver.region.outline))
     (x, y) = (middle.x.to_fixed(@decimals), middle.y.to_fixed(@decimals))
     rings.push("<circle cx=\"{x}\" cy=\"{y}\" r=\"{@length(0.3)}\"/>\n")
   }

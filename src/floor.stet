@@ -1,4 +1,4 @@
-// The pattern laid in a room at one position, with its tiles cut to the walls.
+// The pattern laid in a room at one position, with its tiles cut to the walls and obstacles.
 //
 // The room is moved and scaled to the pattern, so lengths here are in tile sides.
 import vectors { vec2 }
@@ -6,7 +6,7 @@ import ./exact { Place }
 import ./halves { Edge, Kind }
 import ./pattern { Disc }
 import ./penrose { Border, Triangle }
-import ./polygon { Polygon, Spot }
+import ./polygon { Polygon, Region, Spot }
 import ./room { Corner, Room }
 import ./tiles { Tile }
 
@@ -23,14 +23,21 @@ pub data Job {
 // The spot of the pattern that the room's first corner is put on.
 pub type Position = Spot
 
-pub data Piece { outline: Polygon, is_sliver: Bool }
+pub data Piece { region: Region, is_sliver: Bool }
 
-// A wall that sticks into the room can cut one tile into several pieces.
+// An obstacle, or a wall that sticks into the room, can cut one tile into several pieces.
 pub type Fit = whole | cut(List<Piece>)
 
 pub data LaidTile { tile: Tile, fit: Fit }
 
-pub type Floor { pub readonly outline: Polygon, pub readonly tiles: List<LaidTile> }
+// Its outline goes clockwise, as a hole's does. It's all in the box from `low` to `high`.
+pub type Obstacle { pub readonly outline: Polygon, low: Spot, high: Spot }
+
+pub type Floor {
+  pub readonly outline: Polygon,
+  pub readonly obstacles: List<Obstacle>,
+  pub readonly tiles: List<LaidTile>,
+}
   claim any level: Int {
     every laid in @tiles { laid.tile.is_in_level(level) }
   }
@@ -74,22 +81,23 @@ spec fn Floor.has(self, tile: Tile) -> Bool { @tiles.any(laid => laid.tile == ti
 spec fn Job.has_marked_slivers(self, laid: LaidTile) -> Bool {
   :cut(pieces) = laid.fit else return true
   share = polygon.area(laid.tile.shape()) * F64(@sliver_percent) / 100.0
-  every piece in pieces { piece.is_sliver == (polygon.area(piece.outline) < share) }
+  every piece in pieces { piece.is_sliver == (piece.region.area() < share) }
 }
 
 // The only reasons not to lay a tile of the pattern: it lies across the wheel's rim, its bounds
-// don't touch the room, or it has no piece in the room. Tests check these, since they use floating
+// don't touch the room, or it has no piece on the floor. Tests check these, since they use floating
 // point.
-spec fn Job.passes_over(self, half: Triangle, level: Int, outline: [Spot]) -> Bool {
-  pattern.is_left_out(half, level, disc => touches_room(disc, outline))
-    or any tile: Tile { tile.has_half(half) and @fitted(tile, outline) is none }
+spec fn Job.passes_over(self, half: Triangle, level: Int, floor: Floor) -> Bool {
+  pattern.is_left_out(half, level, disc => touches_room(disc, floor.outline)) or any tile: Tile {
+    tile.has_half(half) and @fitted(tile, floor.outline, floor.obstacles) is none
+  }
 }
 
 pub fn Job.lay(self, position: Position) -> Floor {
   spec level = pattern.levels_to_cover(reach_of(result.outline))
   claim every laid in result.tiles { laid.tile.is_in_level(level) }
   claim every half in penrose.level(level) {
-    result.tiles.any(laid => laid.tile.has_half(half)) or @passes_over(half, level, result.outline)
+    result.tiles.any(laid => laid.tile.has_half(half)) or @passes_over(half, level, result)
   }
 
   claim every laid in result.tiles { @has_marked_slivers(laid) }
@@ -99,9 +107,10 @@ pub fn Job.lay(self, position: Position) -> Floor {
     if laid.fit is :cut(pieces) { not pieces.is_empty() }
   }
 
-  outline = @outline_at(position)
+  outline = @placed(@room.corners, position)
+  obstacles = @room.obstacles.map(corners => Obstacle(@placed(corners, position)))
   near = pattern.tiles_over(reach_of(outline), disc => touches_room(disc, outline))
-  Floor { outline, tiles: near.filter_map(tile => @fitted(tile, outline)) }
+  Floor { outline, obstacles, tiles: near.filter_map(tile => @fitted(tile, outline, obstacles)) }
 }
 
 // Across each edge of a laid tile is another that matches it, unless the floor ends there.
@@ -113,7 +122,7 @@ pub proof fn leaves_no_gap(job: Job, position: Position, floor: Floor, tile: Til
   claim floor.tiles.any(other => other.tile.borders().has(border.facing()))
     or penrose.rim(level).has(border)
     or penrose.level(level)
-      .any(half => half.has(border.facing()) and job.passes_over(half, level, floor.outline))
+      .any(half => half.has(border.facing()) and job.passes_over(half, level, floor))
 
   tiles.has_halves_around_it(level, tile)
   if penrose.level(level).first_where(each => each.has(border.facing())) is some(half) {
@@ -123,9 +132,9 @@ pub proof fn leaves_no_gap(job: Job, position: Position, floor: Floor, tile: Til
   }
 }
 
-fn Job.outline_at(self, position: Position) -> Polygon {
+fn Job.placed(self, corners: [Corner], position: Position) -> Polygon {
   first = @room.corners[0]
-  @room.corners.map(corner => {
+  corners.map(corner => {
     position + vec2(F64(corner.x - first.x), F64(corner.y - first.y)).scale(1.0 / @side)
   })
 }
@@ -140,25 +149,56 @@ fn touches_room(disc: Disc, outline: [Spot]) -> Bool {
     or polygon.outline_is_within(outline, disc.radius, disc.center)
 }
 
-// Returns none for a tile that's outside the room.
-fn Job.fitted(self, tile: Tile, outline: [Spot]) -> LaidTile? {
+fn Obstacle.new(take outline: Polygon) -> Obstacle {
+  var low = outline[0], high = outline[0]
+  for corner in outline {
+    low = low.min(corner)
+    high = high.max(corner)
+  }
+
+  Obstacle { outline, low, high }
+}
+
+// Quickly rules out most tiles. No part of one is a whole side from its middle.
+fn Obstacle.is_near(self, shape: [Spot; 4]) -> Bool {
+  middle = middle_of(shape)
+  @low.x - 1.0 < middle.x < @high.x + 1.0 and @low.y - 1.0 < middle.y < @high.y + 1.0
+}
+
+// Whether it takes some of a tile, but not all.
+fn Obstacle.cuts(self, shape: [Spot; 4]) -> Bool {
+  @is_near(shape) and polygon.outline_crosses(@outline, shape)
+}
+
+// Whether it takes all of a tile.
+fn Obstacle.covers(self, shape: [Spot; 4]) -> Bool {
+  @is_near(shape) and polygon.contains(@outline, middle_of(shape)) and not @cuts(shape)
+}
+
+fn middle_of(shape: [Spot; 4]) -> Spot { shape[0].mix(shape[2], 0.5) }
+
+// Returns none for a tile that's outside the room, or under an obstacle.
+fn Job.fitted(self, tile: Tile, outline: [Spot], obstacles: [Obstacle]) -> LaidTile? {
   claim if result is some(laid) { laid.tile == tile and @has_marked_slivers(laid) }
 
   shape = tile.shape()
-  if not polygon.outline_crosses(outline, shape) {
-    is_inside = polygon.contains(outline, shape[0].mix(shape[2], 0.5))
+  if obstacles.any(obstacle => obstacle.covers(shape)) { return none }
+
+  holes = obstacles.filter(obstacle => obstacle.cuts(shape)).map(obstacle => obstacle.outline)
+  if holes.is_empty() and not polygon.outline_crosses(outline, shape) {
+    is_inside = polygon.contains(outline, middle_of(shape))
     return if is_inside { LaidTile { tile, fit: :whole } } else { none }
   }
 
   least_area = polygon.area(shape) * F64(@sliver_percent) / 100.0
-  pieces = polygon.pieces_inside(outline, shape)
-    .map(piece => Piece { outline: piece, is_sliver: polygon.area(piece) < least_area })
+  pieces = Region { outline, holes }.pieces_inside(shape)
+    .map(region => Piece { region, is_sliver: region.area() < least_area })
 
   // A wall that grazes a corner can leave nothing, once it's rounded.
   if pieces.is_empty() { none } else { LaidTile { tile, fit: :cut(pieces) } }
 }
 
-// Each piece counts, so a tile that a wall divides may leave several.
+// Each piece counts, so a tile that's divided may leave several.
 spec fn LaidTile.sliver_count(self) -> Int {
   match @fit {
     :whole => 0
@@ -169,32 +209,29 @@ spec fn LaidTile.sliver_count(self) -> Int {
 pub spec fn Floor.sliver_count(self) -> Int { @tiles.sum(laid => laid.sliver_count()) }
 pub spec fn Floor.cut_count(self) -> Int { @tiles.count(laid => laid.fit is not :whole) }
 
-spec fn LaidTile.sliver_outlines(self) -> [Polygon] {
+spec fn LaidTile.slivers(self) -> [Piece] {
   match @fit {
     :whole => []
-    :cut(pieces) => pieces.filter(piece => piece.is_sliver).map(piece => piece.outline)
+    :cut(pieces) => pieces.filter(piece => piece.is_sliver)
   }
 }
 
-pub fn Floor.slivers(self) -> List<Polygon> {
+pub fn Floor.slivers(self) -> List<Piece> {
   claim result.size == @sliver_count()
-  claim identical(result, @tiles.flat_map(laid => laid.sliver_outlines()))
+  claim identical(result, @tiles.flat_map(laid => laid.slivers()))
 
-  var slivers = List<Polygon>()
+  var slivers = List<Piece>()
   for done, laid in @tiles {
     // The slivers so far are those of the tiles that are done.
-    invariant identical(slivers, @tiles[..done].flat_map(each => each.sliver_outlines()))
+    invariant identical(slivers, @tiles[..done].flat_map(each => each.slivers()))
 
     :cut(pieces) = laid.fit else continue
     spec before = slivers
     for at, piece in pieces {
       // The slivers so far are the earlier tiles', and then this one's.
-      invariant identical(
-        slivers,
-        before + pieces[..at].filter(each => each.is_sliver).map(each => each.outline),
-      )
+      invariant identical(slivers, before + pieces[..at].filter(each => each.is_sliver))
 
-      if piece.is_sliver { slivers.push(piece.outline) }
+      if piece.is_sliver { slivers.push(piece) }
     }
   }
 

@@ -1,21 +1,21 @@
-import ./samples { Sample }
+import ./samples { Sample, Star, with_stars }
 
 type TestSide = Int where 100 <= it <= 3000
 
 // Whole numbers put corners and edges of the pattern exactly on the walls, so they come up often.
 fn position_of(x: i16, y: i16) -> Position { vec2(F64(x) / 4.0, F64(y) / 4.0) }
 
-fn LaidTile.outlines(self) -> List<Polygon> {
+fn LaidTile.regions(self) -> List<Region> {
   match @fit {
-    :whole => [copy @tile.shape()[..]]
-    :cut(pieces) => pieces.map(piece => piece.outline)
+    :whole => [Region { outline: @tile.shape()[..] }]
+    :cut(pieces) => pieces.map(piece => piece.region)
   }
 }
 
 fn Floor.covered_area(self) -> F64 {
   var area = 0.0
   for laid in @tiles {
-    for outline in laid.outlines() { area += polygon.area(outline) }
+    for region in laid.regions() { area += region.area() }
   }
 
   area
@@ -33,12 +33,12 @@ test "the tiles and pieces add up to the room's area" (
 
 test "a spot in the room is covered once, and one outside isn't" (sample: Sample, x: i16, y: i16) {
   floor = sample.job(300.0).lay(position_of(x, y))
-  outlines = floor.tiles.flat_map(laid => laid.outlines())
+  regions = floor.tiles.flat_map(laid => laid.regions())
   for i in -8..30 {
     for j in -8..30 {
       spot = floor.outline[0] + vec2(F64(i) * 0.2513 + 0.0171, F64(j) * 0.2371 + 0.0313)
       expected = if polygon.contains(floor.outline, spot) { 1 } else { 0 }
-      expect outlines.count(outline => polygon.contains(outline, spot)) == expected
+      expect regions.count(region => region.contains(spot)) == expected
     }
   }
 }
@@ -50,7 +50,7 @@ test "a sliver is a piece with less than the given share of its tile" (percent: 
   for laid in floor.tiles {
     full = if laid.tile.kind() == :thick { 0.9510565163 } else { 0.5877852523 }
     if laid.fit is :cut(pieces) {
-      slivers += pieces.count(piece => 100.0 * polygon.area(piece.outline) / full < F64(percent))
+      slivers += pieces.count(piece => 100.0 * piece.region.area() / full < F64(percent))
     }
   }
 
@@ -65,12 +65,12 @@ test "a share of 0% leaves no sliver in a room that's thinner than rounding" {
 
 test "a thin partition cuts some tiles in two" {
   floor = Sample.partitioned.job(200.0).lay(vec2(3.3, 7.1))
-  expect floor.tiles.any(laid => laid.outlines().size == 2)
+  expect floor.tiles.any(laid => laid.regions().size == 2)
 }
 
 test "each small piece of a divided tile is a sliver" {
   floor = Job { ..Sample.partitioned.job(200.0), sliver_percent: 100 }.lay(vec2(3.3, 7.1))
-  pieces = floor.tiles.sum(laid => if laid.fit is :whole { 0 } else { laid.outlines().size })
+  pieces = floor.tiles.sum(laid => if laid.fit is :whole { 0 } else { laid.regions().size })
   expect floor.counts().slivers == pieces and pieces > floor.counts().cut()
 }
 
@@ -111,4 +111,120 @@ test "any spiky room is filled exactly, by tiles that match" (radii: [Radius; 11
   twice_the_area =
     Room(corners).walls().sum(wall => wall.from.x * wall.to.y - wall.to.x * wall.from.y)
   expect (2.0 * floor.covered_area() * 200.0 * 200.0).is_near(F64(twice_the_area), 0.01)
+}
+
+// The pattern's middle is at (0, 0) in this room, and a thick tile runs from there to (-162, 0).
+fn around_the_star(obstacle: Str) -> Floor {
+  room = Room.read("-500 -500\n500 -500\n500 500\n-500 500\nobstacle\n{obstacle}") catch e {
+    panic("it's a room: {e}")
+  }
+
+  Job { room, side: 100.0, sliver_percent: 20 }.lay(vec2(-5.0, -5.0))
+}
+
+// Returns the pieces of the cut tiles that are away from the walls.
+fn Floor.inner_pieces(self) -> List<List<Piece>> {
+  @tiles.filter_map(laid => {
+    :cut(pieces) = laid.fit else return none
+    if middle_of(laid.tile.shape()).length() < 3.0 { pieces } else { none }
+  })
+}
+
+test "a pipe inside a tile makes a cut tile with a hole" {
+  [[piece]] =
+    around_the_star("-70 -10\n-90 -10\n-90 10\n-70 10").inner_pieces()[..] else panic("one piece")
+  expect piece.region.holes.size == 1 and not piece.is_sliver
+  expect piece.region.area().is_near(0.9510565163 - 0.04, 1e-9)
+}
+
+test "a frame around an obstacle is one piece, and a sliver by what's left" {
+  [[piece]] =
+    around_the_star("-4 0\n-81 -56\n-158 0\n-81 56").inner_pieces()[..] else panic("one piece")
+  expect piece.is_sliver and piece.region.area().is_near(0.9510565163 - 0.8624, 1e-9)
+}
+
+test "a tile that two obstacles cut is one cut tile" {
+  floor = around_the_star("-50 -5\n-60 -5\n-60 5\nobstacle\n-100 -5\n-110 -5\n-110 5")
+  expect floor.inner_pieces().map(pieces => pieces.map(piece => Int(piece.region.holes.size)))
+    == [[2]]
+}
+
+fn twice_the_area(corners: [Corner]) -> Int {
+  List
+    .filled_by(corners.size, i => (corners[i], corners[(i + 1) % corners.size]))
+    .sum(((from, to)) => from.x * to.y - to.x * from.y)
+    .abs()
+}
+
+type Holder = Sample where it is :rectangle | :partitioned
+
+test "nothing is laid under an obstacle, and all the rest is covered once" (
+  sample: Holder,
+  stars: [Star; 6],
+  side: TestSide,
+  x: i16,
+  y: i16,
+) {
+  job = with_stars(sample.job(F64(side)), stars)
+  floor = job.lay(position_of(x, y))
+  twice = twice_the_area(job.room.corners) - job.room.obstacles.sum(each => twice_the_area(each))
+  expect (2.0 * floor.covered_area() * F64(side * side)).is_near(F64(twice), 0.01)
+
+  // Each obstacle is probed on both sides of each side, however small it is.
+  var spots = List.filled_by(400, i => {
+    floor.outline[0]
+      + vec2(F64(i % 20) * 100.3 + 7.1, F64(i / 20) * 75.7 + 3.3).scale(1.0 / job.side)
+  })
+
+  for obstacle in floor.obstacles {
+    for i, from in obstacle.outline {
+      to = obstacle.outline[(i + 1) % obstacle.outline.size]
+      for aside in [-0.00123, 0.00123] {
+        spots.push(from.mix(to, 0.4321) + (to - from).perpendicular().scale(aside))
+      }
+    }
+  }
+
+  regions = floor.tiles.flat_map(laid => laid.regions())
+  for spot in spots {
+    is_under = floor.obstacles.any(obstacle => polygon.contains(obstacle.outline, spot))
+    expected = if polygon.contains(floor.outline, spot) and not is_under { 1 } else { 0 }
+    expect regions.count(region => region.contains(spot)) == expected
+  }
+}
+
+test "an obstacle changes just the tiles that it takes some of, and by that much" (
+  sample: Holder,
+  stars: [Star; 6],
+  side: TestSide,
+  x: i16,
+  y: i16,
+) {
+  bare = sample.job(F64(side))
+  position = position_of(x, y) + vec2(0.0123, 0.0457)
+  floor = with_stars(bare, stars).lay(position)
+  var after = Map.of(floor.tiles, laid => (laid.tile, laid))
+  for before in bare.lay(position).tiles {
+    taken = floor.obstacles.flat_map(each => {
+      polygon.pieces_inside(each.outline.reversed(), before.tile.shape())
+    })
+
+    laid = after.swap_remove(before.tile)
+    if taken.is_empty() {
+      expect laid == before
+      continue
+    }
+
+    var left = 0.0
+    for region in before.regions() { left += region.area() }
+    for part in taken { left -= polygon.area(part) }
+    if laid is some(cut) {
+      expect cut.fit is :cut(_)
+      for region in cut.regions() { left -= region.area() }
+    }
+
+    expect left.is_near(0.0, 1e-9)
+  }
+
+  expect after.is_empty()
 }

@@ -1,6 +1,6 @@
 // Rooms for the tests of several modules.
 import ./floor { Job, Side }
-import ./room { Room }
+import ./room { Corner, Room }
 
 pub table Sample | square_meters: F64 | outline: Str {
   rectangle      | 3.0                | "0 0\n2000 0\n2000 1500\n0 1500"
@@ -14,4 +14,32 @@ pub table Sample | square_meters: F64 | outline: Str {
 pub fn Sample.job(self, side: Side) -> Job {
   room = Room.read(@outline) catch e { panic("a sample is a room: {e}") }
   Job { room, side, sliver_percent: 20 }
+}
+
+type Radius = Int where 3 <= it <= 100
+
+// A star of five corners, anywhere in the rectangle. Its radii are in percent of its size.
+pub data Star { x: Across, y: Up, size: StarSize, radii: [Radius; 5] }
+
+type Across = Int where 20 <= it <= 1980
+type Up = Int where 20 <= it <= 1480
+type StarSize = Int where 10 <= it <= 700
+
+fn Star.corners(self) -> List<Corner> {
+  List.filled_by(5, i => {
+    (angle, radius) = (F64(i) * 1.25, F64(@size * @radii[i]) / 100.0)
+    Corner {
+      x: (F64(@x) + radius * angle.cos()).to_int_clamped(1, 1999),
+      y: (F64(@y) + radius * angle.sin()).to_int_clamped(1, 1499),
+    }
+  })
+}
+
+// Puts each star in the room as an obstacle, unless it would be refused.
+pub fn with_stars(take job: Job, stars: [Star]) -> Job {
+  for star in stars {
+    job.room = Room(job.room.corners, job.room.obstacles + [star.corners()]) catch _ { continue }
+  }
+
+  job
 }
