@@ -198,6 +198,11 @@ fn Job.fitted(self, tile: Tile, outline: [Spot], obstacles: [Obstacle]) -> LaidT
   if pieces.is_empty() { none } else { LaidTile { tile, fit: :cut(pieces) } }
 }
 
+// The room less its obstacles.
+pub fn Floor.region(self) -> Region {
+  Region { outline: @outline, holes: @obstacles.map(obstacle => obstacle.outline) }
+}
+
 // Each piece counts, so a tile that's divided may leave several.
 spec fn LaidTile.sliver_count(self) -> Int {
   match @fit {

@@ -27,6 +27,78 @@ test "it reports the counts of the best position" with scenarios {
   })
 }
 
+test "the search counts the slivers around an island" with scenarios {
+  outline =
+    "0 0\n1000 0\n1400 -500\n2600 -500\n3000 0\n4200 0\n4200 1900\n2500 1900\n2500 3100\n0 3100\n\n"
+      + "obstacle  # the island\n900 700\n2400 700\n2400 1300\n900 1300\n"
+  with_tool(() => {
+    expect run_command("- --side 200", input: outline).stderr == """
+              whole     cut   total
+      Thick     157      91     248
+      Thin       95      55     150
+      All       252     146     398
+      Slivers: 21 (pieces under 20% of a tile)
+      Obstacles: 1
+      Position 102 is the best of 200 from seed 1. They left 21 to 71 slivers.
+      Start at A, 1950 mm right and 600 mm up from O, the corner at (0, 0).
+
+      """
+  })
+}
+
+test "a pipe makes a cut tile" with scenarios {
+  outline = hall + "obstacle\n362 312\n402 312\n402 352\n362 352\n"
+  with_tool(() => {
+    expect run_command("- --side 200 --tries 1", input: outline).stderr == """
+              whole     cut   total
+      Thick      40      33      73
+      Thin       21      23      44
+      All        61      56     117
+      Slivers: 15 (pieces under 20% of a tile)
+      Obstacles: 1
+      One position was tried, from seed 1.
+      Start at A, 1079 mm right and 794 mm up from O, the corner at (0, 0).
+
+      """
+  })
+}
+
+test "a thin obstacle divides tiles" with scenarios {
+  outline = hall + "obstacle\n300 712\n1700 712\n1700 700\n300 700\n300 712\n"
+  with_tool(() => {
+    expect run_command("- --side 200 --tries 1", input: outline).stderr == """
+              whole     cut   total
+      Thick      34      39      73
+      Thin       15      29      44
+      All        49      68     117
+      Slivers: 23 (pieces under 20% of a tile)
+      Obstacles: 1
+      One position was tried, from seed 1.
+      Start at A, 1079 mm right and 794 mm up from O, the corner at (0, 0).
+
+      """
+  })
+}
+
+test "two pillars may cut the same tile" with scenarios {
+  outline = hall
+    + "obstacle\n600 500\n900 500\n900 800\n600 800\n"
+    + "obstacle\n960 520\n1260 520\n1260 820\n960 820\n"
+  with_tool(() => {
+    expect run_command("- --side 200 --tries 20", input: outline).stderr == """
+              whole     cut   total
+      Thick      33      38      71
+      Thin       19      25      44
+      All        52      63     115
+      Slivers: 12 (pieces under 20% of a tile)
+      Obstacles: 2
+      Position 2 is the best of 20 from seed 1. They left 12 to 27 slivers.
+      Start at A, 1107 mm right and 956 mm up from O, the corner at (0, 0).
+
+      """
+  })
+}
+
 test "the plan is printed, or saved with --out" with scenarios {
   with_tool(() => {
     printed = run_command("hall.txt -s 200 --tries 3")

@@ -1,4 +1,4 @@
-import ./samples { Sample }
+import ./samples { Sample, Star, with_stars }
 
 fn winner_among(pairs: [(Int, Int)]) -> Int {
   winner_of(pairs.map(((slivers, cuts)) => Score { slivers, cuts }))
@@ -27,6 +27,16 @@ test "no position lays a better floor than the winner" (sample: Sample, seed: In
     other = job.lay(position).counts()
     expect best.slivers <= other.slivers
     if best.slivers == other.slivers { expect best.cut() <= other.cut() }
+  }
+}
+
+test "no position is better with the obstacles in place" (stars: [Star; 4], seed: Int) {
+  job = with_stars(Sample.rectangle.job(250.0), stars)
+  candidates = positions(seed, 6)
+  best = choose(job, candidates).floor.counts()
+  for position in candidates {
+    other = job.lay(position).counts()
+    expect (best.slivers, best.cut()) <= (other.slivers, other.cut())
   }
 }
 

@@ -11,7 +11,7 @@ pub data Start {
 }
 
 // Begins near the room's middle, so that small errors have the least distance to grow over. Returns
-// none if the room is too small to have such a point in it.
+// none if there's no such point on the floor.
 pub fn find(job: Job, floor: Floor) -> Start? {
   middle = polygon.middle(floor.outline)
   var spots = List<Spot>()
@@ -22,7 +22,8 @@ pub fn find(job: Job, floor: Floor) -> Start? {
     }
   }
 
-  spots.retain(spot => polygon.contains(floor.outline, spot))
+  region = floor.region()
+  spots.retain(spot => region.contains(spot))
   spot = try spots.min_by(candidate => (candidate - middle).length())
   Start { spot, offset: (spot - floor.outline[0]).scale(job.side) }
 }

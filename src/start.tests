@@ -27,3 +27,9 @@ test "a room inside one tile has no starting point" {
   job = Sample.speck.job(500.0)
   expect find(job, job.lay(vec2(3.3, 7.1))) is none
 }
+
+test "a floor that's only a narrow rim around an obstacle has no starting point" {
+  room = Room.read("0 0\n900 0\n900 900\n0 900\nobstacle\n1 1\n899 1\n899 899\n1 899")
+  job = Job { room, side: 200.0, sliver_percent: 20 }
+  expect find(job, job.lay(vec2(3.3, 7.1))) is none
+}

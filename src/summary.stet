@@ -21,9 +21,10 @@ pub fn report(job: Job, choice: Choice, seed: Int) -> Text {
     count_row("Thin", counts.thin.whole, counts.thin.cut),
     count_row("All", counts.whole(), counts.cut()),
     "Slivers: {counts.slivers} ({sliver_rule(job)})",
-    search_outcome(choice, seed),
   ]
 
+  if not job.room.obstacles.is_empty() { lines.push("Obstacles: {job.room.obstacles.size}") }
+  lines.push(search_outcome(choice, seed))
   if start.find(job, choice.floor) is some(first) { lines.push(first.directions(job)) }
 
   lines.join("\n")
