@@ -3,11 +3,12 @@ import markup
 import vectors { vec2 }
 import ./floor { Floor }
 import ./halves { Kind }
-import ./polygon { Spot }
+import ./polygon { Region, Spot }
 import ./tiles { Arc, Color }
 
 pub const ink = "#2b2a28"
 pub const sliver_fill = "#e0302a"
+pub const obstacle_fill = "#999999"
 
 pub table fill(kind: Kind, is_whole: Bool) -> Str {
   :thick | true  => "#ecd9b0"
@@ -74,6 +75,14 @@ fn View.polygon(self, corners: [Spot]) -> Html {
   "<polygon points=\"{points}\"/>\n"
 }
 
+// The holes go the other way around from the outline, so SVG leaves them out of a fill or a clip.
+fn View.region(self, region: Region) -> Html {
+  if region.holes.is_empty() { return @polygon(region.outline) }
+
+  loops = region.borders().map(border => "M{border.map(corner => @pair(corner)).join(" L")} Z")
+  "<path d=\"{loops.join(" ")}\"/>\n"
+}
+
 fn View.arc(self, arc: Arc) -> Html {
   radius = @length(F64(arc.radius) / 4.0)
   from = @pair(arc.from.place().scale(0.25))
@@ -82,22 +91,43 @@ fn View.arc(self, arc: Arc) -> Html {
 }
 
 // The walls go under the tiles, so that only the outer half of their line shows, and it can't hide
-// a sliver. It's thinner where the tiles are small, or it would hide their offcuts.
+// a sliver. It's thinner where the tiles are small, or it would hide their offcuts. The obstacles
+// go under the tiles too, with their gray under the offcuts.
 pub fn View.draw(self, floor: Floor) -> Html {
   room = @polygon(floor.outline)
-  wall_width = @length(min(7.0 / @scale, 0.3))
+  wall_width = min(7.0 / @scale, 0.3)
   offcuts = floor.tiles.filter(laid => laid.fit is :cut(_)).map(laid => @polygon(laid.tile.shape()))
   """
-    <clipPath id="room">{room}</clipPath>
-    <g id="offcuts" fill="none" stroke="#c4c0b8" stroke-width="{@line_width(0.015)}" stroke-linejoin="round">
+    <clipPath id="room">{@region(floor.region())}</clipPath>
+    {@obstacles(floor)}<g id="offcuts" fill="none" stroke="#c4c0b8" stroke-width="{@line_width(0.015)}" stroke-linejoin="round">
     {offcuts}</g>
-    <g id="walls" fill="none" stroke="{ink}" stroke-width="{wall_width}">{room}</g>
-    <g stroke="#5c564c" stroke-width="{@line_width(0.02)}" stroke-linejoin="round">
+    <g id="walls" fill="none" stroke="{ink}" stroke-width="{@length(wall_width)}">{room}</g>
+    {@obstacle_edges(floor, wall_width)}<g stroke="#5c564c" stroke-width="{@line_width(0.02)}" stroke-linejoin="round">
     {Kind.all.map(kind => @tiles(floor, kind))}{@slivers(floor)}</g>
     <g clip-path="url(#room)" fill="none" stroke-width="{@line_width(0.07)}">
     {Color.all.map(color => @arcs(floor, color))}</g>
     {@sliver_rings(floor)}
     """
+}
+
+fn View.obstacles(self, floor: Floor) -> Html {
+  if floor.obstacles.is_empty() { return "" }
+
+  shapes = floor.obstacles.map(obstacle => @polygon(obstacle.outline))
+  "<g id=\"obstacles\" fill=\"{obstacle_fill}\">\n{shapes}</g>\n"
+}
+
+// A pipe's edge is thinner than a wall's, or it would be all ink.
+fn View.obstacle_edges(self, floor: Floor, wall_width: F64) -> Html {
+  if floor.obstacles.is_empty() { return "" }
+
+  var edges = List<Html>()
+  for obstacle in floor.obstacles {
+    width = @length(min(wall_width, polygon.breadth(obstacle.outline) / 2.0))
+    edges.push("<g stroke-width=\"{width}\">{@polygon(obstacle.outline)}</g>")
+  }
+
+  "<g id=\"obstacle-edges\" fill=\"none\" stroke=\"{ink}\">\n{edges}</g>\n"
 }
 
 fn View.tiles(self, floor: Floor, kind: Kind) -> Html {
@@ -106,7 +136,7 @@ fn View.tiles(self, floor: Floor, kind: Kind) -> Html {
     if laid.tile.kind() != kind { continue }
     match laid.fit {
       :whole => whole.push(@polygon(laid.tile.shape()))
-      :cut(pieces) => cut.push("<g>{pieces.map(piece => @polygon(piece.region.outline))}</g>")
+      :cut(pieces) => cut.push("<g>{pieces.map(piece => @region(piece.region))}</g>")
     }
   }
 
@@ -120,7 +150,7 @@ fn View.tiles(self, floor: Floor, kind: Kind) -> Html {
 }
 
 fn View.slivers(self, floor: Floor) -> Html {
-  shapes = floor.slivers().map(sliver => @polygon(sliver.region.outline))
+  shapes = floor.slivers().map(sliver => @region(sliver.region))
   "<g id=\"slivers\" fill=\"{sliver_fill}\">\n{shapes}</g>\n"
 }
 

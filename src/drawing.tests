@@ -1,5 +1,6 @@
 // These tests read the drawing back, to check what the setter really lays from.
-import ./polygon { Polygon }
+import ./picture
+import ./polygon { Region }
 import ./samples { Sample }
 
 fn drawn(sample: Sample, x: i16, y: i16) -> (Floor, Text) {
@@ -28,35 +29,49 @@ fn read_pair(pair: Str) -> Spot {
   vec2(x, y)
 }
 
-// The page is upside down, so reversing the corners makes them counterclockwise again.
-fn polygons(svg: Str, id: Str) -> List<Polygon> {
-  values(group(svg, id), "points").map(points => points.words().map(read_pair).reversed())
+// The page is upside down, so reversing the corners makes them go the right way again.
+fn regions(svg: Str, id: Str) -> List<Region> {
+  picture.elements(svg).filter_map(element => {
+    if element.group != id or element.name is not "polygon" | "path" { return none }
+    drawn = element.region()
+    Region { outline: drawn.outline.reversed(), holes: drawn.holes.map(hole => hole.reversed()) }
+  })
+}
+
+// The walls, less the obstacles.
+fn floor_in(svg: Str) -> Region {
+  holes = regions(svg, "obstacles").map(obstacle => obstacle.outline)
+  Region { outline: regions(svg, "walls")[0].outline, holes }
 }
 
 test "the drawing has the tiles that were counted" (sample: Sample, x: i16, y: i16) {
   (floor, svg) = drawn(sample, x, y)
   counts = floor.counts()
-  expect polygons(svg, "whole-thick").size == counts.thick.whole
-  expect polygons(svg, "whole-thin").size == counts.thin.whole
+  expect regions(svg, "whole-thick").size == counts.thick.whole
+  expect regions(svg, "whole-thin").size == counts.thin.whole
   expect group(svg, "cut-thick").count("<g>") == counts.thick.cut
   expect group(svg, "cut-thin").count("<g>") == counts.thin.cut
-  expect polygons(svg, "slivers").size == counts.slivers
+  expect regions(svg, "slivers").size == counts.slivers
   expect group(svg, "sliver-rings").count("<circle") == counts.slivers
 }
 
 test "the drawn tiles fill the drawn room, which is on the page" (sample: Sample, x: i16, y: i16) {
   (_, svg) = drawn(sample, x, y)
-  room = polygons(svg, "walls")[0]
+  room = floor_in(svg)
   var area = 0.0, perimeter = 0.0
   for id in ["whole-thick", "whole-thin", "cut-thick", "cut-thin"] {
-    for shape in polygons(svg, id) { area += polygon.area(shape) }
+    for shape in regions(svg, id) { area += shape.area() }
   }
 
-  for i, corner in room { perimeter += (room[(i + 1) % room.size] - corner).length() }
+  for border in room.borders() {
+    for i, corner in border {
+      perimeter += (border[(i + 1) % border.size] - corner).length()
+    }
+  }
 
   // Rounding moves a corner by less than 0.1.
-  expect area.is_near(polygon.area(room), 0.1 * perimeter)
-  expect room.all(corner => 0.0 <= corner.x <= 900.0 and 0.0 <= corner.y <= 900.0)
+  expect area.is_near(room.area(), 0.1 * perimeter)
+  expect room.outline.all(corner => 0.0 <= corner.x <= 900.0 and 0.0 <= corner.y <= 900.0)
 }
 
 test "in the room, each arc ends just where one of its color begins" (
@@ -65,7 +80,7 @@ test "in the room, each arc ends just where one of its color begins" (
   y: i16,
 ) {
   (_, svg) = drawn(sample, x, y)
-  room = polygons(svg, "walls")[0]
+  room = floor_in(svg)
   for color in Color.all {
     var ends = Map<Text, Int>()
     for path in values(group(svg, "{color.name}-arcs"), "d") {
@@ -77,9 +92,8 @@ test "in the room, each arc ends just where one of its color begins" (
     expect not ends.is_empty()
     for end, count in ends {
       spot = read_pair(end)
-      if polygon.contains(room, spot) and not polygon.outline_is_within(room, 0.2, spot) {
-        expect count == 2
-      }
+      is_at_wall = room.borders().any(border => polygon.outline_is_within(border, 0.2, spot))
+      if room.contains(spot) and not is_at_wall { expect count == 2 }
     }
   }
 }

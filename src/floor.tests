@@ -37,7 +37,7 @@ test "a spot in the room is covered once, and one outside isn't" (sample: Sample
   for i in -8..30 {
     for j in -8..30 {
       spot = floor.outline[0] + vec2(F64(i) * 0.2513 + 0.0171, F64(j) * 0.2371 + 0.0313)
-      expected = if polygon.contains(floor.outline, spot) { 1 } else { 0 }
+      expected = if floor.region().contains(spot) { 1 } else { 0 }
       expect regions.count(region => region.contains(spot)) == expected
     }
   }

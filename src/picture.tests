@@ -2,7 +2,7 @@
 //
 // It panics at any attribute that it doesn't know, since that might hide or move a shape.
 import vectors { vec2 }
-import ./polygon { Polygon, Spot }
+import ./polygon { Polygon, Region, Spot }
 
 const inherited: List<Text> = [
   "fill",
@@ -107,9 +107,26 @@ pub fn Element.anchor(self) -> Spot {
   @origin + vec2(@number(x), @number(y)).rotate(vec2(angle.cos(), angle.sin()))
 }
 
-pub fn Element.points(self) -> Polygon {
-  expect @name == "polygon" and @degrees == 0.0
-  numbers_in(@get("points")).chunks(2).map(pair => @origin + vec2(pair[0], pair[1]))
+pub fn Element.points(self) -> Polygon { @region().outline }
+
+// What a polygon fills, or a path of straight loops.
+pub fn Element.region(self) -> Region {
+  expect @degrees == 0.0
+  if @name == "polygon" { return Region { outline: @spots_in(@get("points")) } }
+
+  expect @name == "path" and @get("d").ends_with("Z")
+  loops = @get("d").trim_suffix("Z").split('Z').map(each => {
+    expect each.trim().starts_with("M") and each.count(" L") + 1 == each.count(",")
+    @spots_in(each)
+  })
+
+  // SVG fills in a loop that goes the same way as the one around it.
+  expect loops[1..].all(hole => (polygon.area(hole) > 0.0) != (polygon.area(loops[0]) > 0.0))
+  Region { outline: loops[0], holes: loops[1..] }
+}
+
+fn Element.spots_in(self, text: Str) -> Polygon {
+  numbers_in(text).chunks(2).map(pair => @origin + vec2(pair[0], pair[1]))
 }
 
 // As a share of the font's size. These are about DejaVu Sans's, a wide one among sans-serif fonts.

@@ -1,7 +1,7 @@
 // The laying plan, as an SVG page: a heading, the floor with its walls' lengths, and the counts.
 import markup
 import vectors { vec2 }
-import ./drawing { View, fill, ink, sliver_fill }
+import ./drawing { View, fill, ink, obstacle_fill, sliver_fill }
 import ./floor { Counts, Floor, Job, TileCount }
 import ./halves { Kind }
 import ./polygon { Spot }
@@ -12,7 +12,6 @@ import ./summary
 const page_width = 1000
 const margin = 50
 const heading_height = 198
-const key_height = 170
 const chalk = "#7a1fa2"
 
 // The part of the page that some writing takes up.
@@ -28,10 +27,11 @@ pub fn svg(job: Job, choice: Choice, seed: Int) -> Text {
   corner = vec2(F64(margin), F64(heading_height))
   view = View.fitting(floor, corner, size: F64(page_width - 2 * margin))
   key_top = F64(heading_height + margin) + view.height.ceil()
+  key_height = if floor.obstacles.is_empty() { 170.0 } else { 212.0 }
   var lengths = wall_lengths(job, floor, view)
   marks = setting_out(job, floor, view, edit lengths)
   page: Html = """
-    <svg xmlns="http://www.w3.org/2000/svg" viewBox="0 0 {page_width} {key_top + F64(key_height)}" font-family="sans-serif" font-size="16" fill="{ink}">
+    <svg xmlns="http://www.w3.org/2000/svg" viewBox="0 0 {page_width} {key_top + key_height}" font-family="sans-serif" font-size="16" fill="{ink}">
     <title>Penrose floor</title>
     <rect width="100%" height="100%" fill="white"/>
     <text x="{margin}" y="60" font-size="28" font-weight="bold">Penrose floor</text>
@@ -42,7 +42,7 @@ pub fn svg(job: Job, choice: Choice, seed: Int) -> Text {
     <g id="wall-lengths" font-size="14" text-anchor="middle" stroke="white" stroke-width="5" stroke-linejoin="round" paint-order="stroke">
     {lengths.map(label => label.element)}</g>
     <g id="key" transform="translate({margin} {key_top})">
-    {key(job, floor.counts())}
+    {key(job, floor.counts())}{obstacle_row(floor.obstacles.size)}
     </g>
     </svg>
 
@@ -157,6 +157,17 @@ fn key(job: Job, counts: Counts) -> Html {
     <circle cx="257" cy="119" r="14" fill="none" stroke="{sliver_fill}" stroke-width="1.5"/>
     <text x="305" y="124">{counts.slivers} ({summary.sliver_rule(job)})</text>
     <text x="{page_width - 2 * margin}" y="124" text-anchor="end" font-weight="bold">{(counts.whole() + counts.cut()).with_noun("tile", "tiles")} in all</text>
+    """
+}
+
+fn obstacle_row(count: Int) -> Html {
+  if count == 0 { return "" }
+
+  """
+
+    <text y="166">Obstacles</text>
+    <rect x="239" y="150" width="36" height="22" fill="{obstacle_fill}" stroke="{ink}" stroke-width="3"/>
+    <text x="305" y="166">{count.with_commas()} (not tiled)</text>
     """
 }
 

@@ -41,6 +41,13 @@ fn signed_area(polygon: [Spot]) -> F64 {
   twice / 2.0
 }
 
+// Returns twice the area over the perimeter, which for a long strip is about its width.
+pub fn breadth(polygon: [Spot]) -> F64 {
+  var perimeter = 0.0
+  for i, corner in polygon { perimeter += (next_corner(polygon, i) - corner).length() }
+  2.0 * signed_area(polygon).abs() / perimeter
+}
+
 // Returns the average of the corners.
 pub fn middle(polygon: [Spot]) -> Spot {
   var total: Spot = Vec2.zero()

@@ -9,7 +9,16 @@ pub table Sample | square_meters: F64 | outline: Str {
   partitioned    | 2.98               | "0 0\n990 0\n990 1000\n1010 1000\n1010 0\n2000 0\n2000 1500\n0 1500"
   corridor       | 0.24               | "0 0\n6000 0\n6000 40\n0 40"
   speck          | 0.000001           | "0 0\n1 0\n1 1\n0 1"
+  island         | 2.6                | "0 0\n2000 0\n2000 1500\n0 1500\nobstacle\n600 500\n1400 500\n1400 1000\n600 1000"
+  cluttered      | 2.829              | clutter
 }
+
+// A pipe, a thin screen, an L and a triangle.
+const clutter = "0 0\n2000 0\n2000 1500\n0 1500\n"
+  + "obstacle\n362 312\n402 312\n402 352\n362 352\n"
+  + "obstacle\n300 700\n1750 700\n1750 712\n300 712\n"
+  + "obstacle\n200 900\n700 900\n700 1020\n300 1020\n300 1340\n200 1340\n"
+  + "obstacle\n1200 100\n1600 200\n1200 400"
 
 pub fn Sample.job(self, side: Side) -> Job {
   room = Room.read(@outline) catch e { panic("a sample is a room: {e}") }

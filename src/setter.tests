@@ -4,8 +4,8 @@ import vectors { vec2 }
 import ./floor { Job, Percent }
 import ./picture { Element, brightness, numbers_in }
 import ./plan
-import ./polygon { Polygon, Spot }
-import ./room { Room }
+import ./polygon { Polygon, Region, Spot }
+import ./room { Corner, Room }
 import ./samples { Sample }
 import ./search
 
@@ -29,9 +29,13 @@ data Sheet {
 }
 
 fn Entry.sheet(self) -> Sheet {
-  corners = @sample.job(1.0).room.corners
+  entered = @sample.job(1.0).room
+  corners = entered.corners
   first = Int(@first_corner) % corners.size
-  room = Room(corners[first..] + corners[..first]) catch e { panic("it's the same room: {e}") }
+  room = Room(corners[first..] + corners[..first], entered.obstacles) catch e {
+    panic("it's the same room: {e}")
+  }
+
   sheet_for(Job { room, side: F64(@side) / 10.0, sliver_percent: @sliver_percent }, @seed)
 }
 
@@ -47,8 +51,15 @@ fn sheet_of(job: Job, choice: search.Choice, seed: Int) -> Sheet {
   Sheet { job, elements, first_corner: drawn[0], scale: span(drawn) / span(corners_of(job)) }
 }
 
-fn corners_of(job: Job) -> Polygon {
-  job.room.corners.map(corner => vec2(F64(corner.x), F64(corner.y)))
+fn spots_of(corners: [Corner]) -> Polygon {
+  corners.map(corner => vec2(F64(corner.x), F64(corner.y)))
+}
+
+fn corners_of(job: Job) -> Polygon { spots_of(job.room.corners) }
+
+// The room less its obstacles, as they were entered.
+fn Sheet.floor(self) -> Region {
+  Region { outline: corners_of(@job), holes: @job.room.obstacles.map(each => spots_of(each)) }
 }
 
 fn span(corners: [Spot]) -> F64 {
@@ -63,6 +74,11 @@ fn Sheet.measure(self, spot: Spot) -> Spot {
 
 fn Sheet.outline(self, shape: Element) -> Polygon { shape.points().map(spot => @measure(spot)) }
 
+fn Sheet.region(self, shape: Element) -> Region {
+  holes = shape.region().holes.map(hole => hole.map(spot => @measure(spot)))
+  Region { outline: @outline(shape), holes }
+}
+
 // The page is rounded to a thousandth of a side, and so are the corners that give its scale.
 fn Sheet.slack(self) -> F64 { @job.side / 250.0 }
 
@@ -70,6 +86,10 @@ fn Sheet.is_at(self, one: Spot, other: Spot) -> Bool { (one - other).length() <=
 
 fn Sheet.is_on(self, spot: Spot, shape: [Spot]) -> Bool {
   polygon.contains(shape, spot) or polygon.outline_is_within(shape, @slack(), spot)
+}
+
+fn Sheet.is_at_border(self, spot: Spot, region: Region) -> Bool {
+  region.borders().any(border => polygon.outline_is_within(border, @slack(), spot))
 }
 
 fn Sheet.named(self, name: Str, group: Str) -> List<Element> {
@@ -124,7 +144,7 @@ fn Sheet.swatches(self) -> List<Swatch> {
 // The tiles and pieces on the floor that have this color.
 fn Sheet.filled(self, color: Str) -> List<Element> {
   @elements.filter(element => {
-    element.name == "polygon" and element.group != "key" and element.get("fill") == color
+    element.name is "polygon" | "path" and element.group != "key" and element.get("fill") == color
   })
 }
 
@@ -147,6 +167,56 @@ test "the walls are the outline that was entered, to scale and not mirrored" (en
 
   // A wall's line would hide a fine sliver if it were on top.
   expect sheet.tiles_and_pieces().all(shape => shape.order > walls.order)
+}
+
+test "each obstacle is gray and edged, under the tiles, with offcuts outlined on it" (
+  entry: Entry,
+) {
+  sheet = entry.sheet()
+  (shapes, edges) = (sheet.named("polygon", "obstacles"), sheet.named("polygon", "obstacle-edges"))
+  entered = sheet.floor().holes
+  expect shapes.size == entered.size and edges.size == entered.size
+
+  walls = sheet.only("polygon", "walls")
+  for i, shape in shapes {
+    expect shape.points().size == entered[i].size and edges[i].points() == shape.points()
+    for j, corner in sheet.outline(shape) { expect sheet.is_at(corner, entered[i][j]) }
+
+    gray = shape.get("fill")
+    expect gray[1..3] == gray[3..5] and gray[3..5] == gray[5..] and 300 < brightness(gray) < 700
+    expect edges[i].is_line() and edges[i].get("stroke") == walls.get("stroke")
+    expect shape.order < edges[i].order
+    expect sheet.tiles_and_pieces().all(piece => piece.order > edges[i].order)
+    for offcut in sheet.named("polygon", "offcuts") {
+      expect offcut.order > shape.order
+        and (brightness(offcut.get("stroke")) - brightness(gray)).abs() > 90
+    }
+  }
+}
+
+test "an island's edge is as wide as the wall's, and a thin screen's leaves some gray" {
+  island = sheet_for(Sample.island.job(200.0), seed: 1)
+  expect island.only("polygon", "obstacle-edges").get("stroke-width")
+    == island.only("polygon", "walls").get("stroke-width")
+
+  // The screen is 12 mm thick, and half of the line shows on each side.
+  sheet = sheet_for(Sample.cluttered.job(200.0), seed: 1)
+  expect 4.0
+    < sheet.named("polygon", "obstacle-edges")[1].number("stroke-width") / sheet.scale
+    < 8.0
+}
+
+test "the key has the obstacles' gray and their number, if there are any" (entry: Entry) {
+  sheet = entry.sheet()
+  (shapes, words) =
+    (sheet.named("polygon", "obstacles"), sheet.named("text", "key").map(text => text.words))
+  if shapes.is_empty() {
+    expect not words.has("Obstacles") and sheet.named("rect", "key").is_empty()
+    return
+  }
+
+  expect words.has("Obstacles") and words.has("{shapes.size} (not tiled)")
+  expect shapes.all(shape => shape.get("fill") == sheet.only("rect", "key").get("fill"))
 }
 
 test "the heading and every tile have the side that was entered" (entry: Entry) {
@@ -190,20 +260,20 @@ test "a cut tile has its color and its count too, and an outlined offcut" (entry
   }
 }
 
-test "a spot in the room is under one tile or piece, and one outside isn't" (entry: Entry) {
+test "a spot on the floor is under one tile or piece, and any other isn't" (entry: Entry) {
   sheet = entry.sheet()
-  room = corners_of(sheet.job)
+  floor = sheet.floor()
   shapes = sheet.tiles_and_pieces()
   expect shapes.all(shape => brightness(shape.get("stroke")) < 400)
   expect shapes.all(shape => shape.number("stroke-width") >= 0.1)
 
-  outlines = shapes.map(shape => sheet.outline(shape))
-  for corners in sheet.rhombuses() {
+  regions = shapes.map(shape => sheet.region(shape))
+  for corners in sheet.rhombuses() + floor.holes {
     for corner in corners {
       spot = corner.mix(polygon.middle(corners), 0.4)
-      if polygon.outline_is_within(room, sheet.slack(), spot) { continue }
-      expected = if polygon.contains(room, spot) { 1 } else { 0 }
-      expect outlines.count(outline => polygon.contains(outline, spot)) == expected
+      if sheet.is_at_border(spot, floor) { continue }
+      expected = if floor.contains(spot) { 1 } else { 0 }
+      expect regions.count(region => region.contains(spot)) == expected
     }
   }
 }
@@ -272,27 +342,26 @@ test "each tile has an arc of each color, around opposite corners" (entry: Entry
   }
 }
 
-test "an arc that ends in the room carries on in the same color" (entry: Entry) {
+test "an arc that ends on the floor carries on in the same color" (entry: Entry) {
   sheet = entry.sheet()
-  room = corners_of(sheet.job)
+  floor = sheet.floor()
   ends = sheet.arc_paths()
     .map(path => sheet.arc(path))
     .flat_map(arc => [(arc.from, arc.color), (arc.to, arc.color)].map(end => end))
 
   for (spot, color) in ends {
-    if not polygon.contains(room, spot) or polygon.outline_is_within(room, sheet.slack(), spot) {
-      continue
-    }
+    if not floor.contains(spot) or sheet.is_at_border(spot, floor) { continue }
 
     expect ends.filter(end => sheet.is_at(end.0, spot)).map(end => end.1) == [color, color]
   }
 }
 
-test "the arcs show on top of the tiles, as far as the walls" (entry: Entry) {
+test "the arcs show on top of the tiles, as far as the walls and obstacles" (entry: Entry) {
   sheet = entry.sheet()
-  clip = sheet.only("polygon", "room")
+  clip = sheet.only(if sheet.job.room.obstacles.is_empty() { "polygon" } else { "path" }, "room")
   expect sheet.elements[clip.parent].name == "clipPath"
   expect clip.points() == sheet.only("polygon", "walls").points()
+  expect clip.region().holes == sheet.named("polygon", "obstacles").map(shape => shape.points())
 
   last_tile = sheet.tiles_and_pieces().map(shape => shape.order).max() else panic("there are tiles")
   for path in sheet.arc_paths() {
@@ -313,9 +382,9 @@ test "just the pieces under the given share are in the slivers' color" (entry: E
   for swatch in sheet.swatches().filter(swatch => not swatch.is_whole) {
     sine = if swatch.shape == :thick { 0.9510565163 } else { 0.5877852523 }
     for piece in sheet.filled(swatch.color) {
-      percent = 100.0 * polygon.area(sheet.outline(piece)) / (sine * sheet.job.side.powi(2))
+      percent = 100.0 * sheet.region(piece).area() / (sine * sheet.job.side.powi(2))
       is_marked = slivers.any(sliver => {
-        sliver.get("points") == piece.get("points") and sliver.order > piece.order
+        sliver.region() == piece.region() and sliver.order > piece.order
       })
 
       if is_marked { marked += 1 }
@@ -393,12 +462,11 @@ test "A and O are marked where the directions put them" (entry: Entry) {
   expect (sheet.mark("A") - a).max_abs_component() <= 0.5 + sheet.slack()
 }
 
-test "A begins the level edge in the room that's nearest to its middle" (entry: Entry) {
+test "A begins the level edge on the floor that's nearest to the room's middle" (entry: Entry) {
   sheet = entry.sheet()
-  room = corners_of(sheet.job)
-  inside = sheet.level_edges().filter(spot => {
-    polygon.contains(room, spot) and not polygon.outline_is_within(room, sheet.slack(), spot)
-  })
+  floor = sheet.floor()
+  inside =
+    sheet.level_edges().filter(spot => floor.contains(spot) and not sheet.is_at_border(spot, floor))
 
   if sheet.follow_directions() is none {
     expect inside.is_empty()
@@ -406,8 +474,9 @@ test "A begins the level edge in the room that's nearest to its middle" (entry: 
   }
 
   a = sheet.mark("A")
-  middle = polygon.middle(room)
-  expect sheet.is_on(a, room) and sheet.level_edges().any(spot => sheet.is_at(spot, a))
+  middle = polygon.middle(floor.outline)
+  expect floor.contains(a) or sheet.is_at_border(a, floor)
+  expect sheet.level_edges().any(spot => sheet.is_at(spot, a))
   expect inside.all(spot => (spot - middle).length() > (a - middle).length() - 2.0 * sheet.slack())
 }
 
