@@ -1,7 +1,7 @@
 // Draws a floor from above, as SVG elements.
 import markup
 import vectors { vec2 }
-import ./floor { Floor }
+import ./floor { Floor, Piece }
 import ./halves { Kind }
 import ./polygon { Region, Spot }
 import ./tiles { Arc, Color }
@@ -158,7 +158,7 @@ fn View.slivers(self, floor: Floor) -> Html {
 fn View.sliver_rings(self, floor: Floor) -> Html {
   var rings = List<Html>()
   for sliver in floor.slivers() {
-    middle = @place(polygon.middle(sliver.region.outline))
+    middle = @place(ring_center(sliver))
     (x, y) = (middle.x.to_fixed(@decimals), middle.y.to_fixed(@decimals))
     rings.push("<circle cx=\"{x}\" cy=\"{y}\" r=\"{@length(0.3)}\"/>\n")
   }
@@ -167,6 +167,13 @@ fn View.sliver_rings(self, floor: Floor) -> Html {
     <g id="sliver-rings" fill="none" stroke="{sliver_fill}" stroke-width="{@line_width(0.035)}">
     {rings}</g>
     """
+}
+
+// The middle of a sliver that wraps around an obstacle may be on the obstacle, or on another piece.
+fn ring_center(sliver: Piece) -> Spot {
+  middle = polygon.middle(sliver.region.outline)
+  is_astray = sliver.is_by_obstacle and not sliver.region.contains(middle)
+  if is_astray { sliver.region.inner_spot() } else { middle }
 }
 
 fn View.arcs(self, floor: Floor, color: Color) -> Html {

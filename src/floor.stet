@@ -23,7 +23,11 @@ pub data Job {
 // The spot of the pattern that the room's first corner is put on.
 pub type Position = Spot
 
-pub data Piece { region: Region, is_sliver: Bool }
+pub data Piece {
+  region: Region,
+  is_sliver: Bool,
+  is_by_obstacle: Bool,  // whether an obstacle cuts its tile
+}
 
 // An obstacle, or a wall that sticks into the room, can cut one tile into several pieces.
 pub type Fit = whole | cut(List<Piece>)
@@ -185,14 +189,15 @@ fn Job.fitted(self, tile: Tile, outline: [Spot], obstacles: [Obstacle]) -> LaidT
   if obstacles.any(obstacle => obstacle.covers(shape)) { return none }
 
   holes = obstacles.filter(obstacle => obstacle.cuts(shape)).map(obstacle => obstacle.outline)
-  if holes.is_empty() and not polygon.outline_crosses(outline, shape) {
+  is_by_obstacle = not holes.is_empty()
+  if not is_by_obstacle and not polygon.outline_crosses(outline, shape) {
     is_inside = polygon.contains(outline, middle_of(shape))
     return if is_inside { LaidTile { tile, fit: :whole } } else { none }
   }
 
   least_area = polygon.area(shape) * F64(@sliver_percent) / 100.0
   pieces = Region { outline, holes }.pieces_inside(shape)
-    .map(region => Piece { region, is_sliver: region.area() < least_area })
+    .map(region => Piece { region, is_sliver: region.area() < least_area, is_by_obstacle })
 
   // A wall that grazes a corner can leave nothing, once it's rounded.
   if pieces.is_empty() { none } else { LaidTile { tile, fit: :cut(pieces) } }

@@ -1,5 +1,5 @@
 // Measuring and cutting polygons. Their corners go counterclockwise, and their sides don't cross.
-import vectors { Vec2 }
+import vectors { Vec2, vec2 }
 
 pub type Spot = Vec2<F64>
 pub type Polygon = List<Spot>
@@ -71,6 +71,37 @@ pub fn contains(polygon: [Spot], spot: Spot) -> Bool {
 
 pub fn Region.contains(self, spot: Spot) -> Bool {
   contains(@outline, spot) and not @holes.any(hole => contains(hole, spot))
+}
+
+// Returns a spot in the region, whatever its shape. Level lines through its corners slice it into
+// trapezoids, and this is the middle of the largest. If it has no area, it's a corner.
+pub fn Region.inner_spot(self) -> Spot {
+  borders = @borders()
+  heights = borders.flat_map(border => border.map(corner => corner.y)).sorted_by(y => y)
+  var spot = @outline[0], largest = 0.0
+  for i in 1..heights.size {
+    y = (heights[i - 1] + heights[i]) / 2.0
+    for ends in borders.flat_map(border => crossings(border, y)).sorted_by(x => x).chunks(2) {
+      size = (ends[1] - ends[0]) * (heights[i] - heights[i - 1])
+      if size > largest {
+        spot = vec2((ends[0] + ends[1]) / 2.0, y)
+        largest = size
+      }
+    }
+  }
+
+  spot
+}
+
+// Returns each x at which the outline crosses a level line. There's an even number of them.
+fn crossings(polygon: [Spot], y: F64) -> List<F64> {
+  var found = List<F64>()
+  for i, from in polygon {
+    to = next_corner(polygon, i)
+    if (from.y > y) != (to.y > y) { found.push(from.mix(to, (y - from.y) / (to.y - from.y)).x) }
+  }
+
+  found
 }
 
 pub fn outline_is_within(polygon: [Spot], distance: F64, spot: Spot) -> Bool {

@@ -169,3 +169,13 @@ test "a hole that's thinner than rounding doesn't become a piece" {
   region = Region { outline: box(0, 0, 10, 10), holes: [shape([(2, 2), (3, 3), (4, 4)])] }
   expect region.measured_inside(box(1, 1, 5, 5)) == [(16.0, 1)]
 }
+
+test "the inner spot is well inside, where the middle isn't" {
+  frame = Region { outline: box(0, 0, 10, 10), holes: [box(1, 1, 9, 9).reversed()] }
+  region = each(frame, Region { outline: comb }, yard)
+  spot = region.inner_spot()
+  expect region.contains(spot)
+  expect not region.borders().any(border => outline_is_within(border, 0.49, spot))
+}
+
+expect Region { outline: shape([(1, 2), (3, 2), (5, 2)]) }.inner_spot() == vec2(1.0, 2.0)

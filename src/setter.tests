@@ -6,7 +6,7 @@ import ./picture { Element, brightness, numbers_in }
 import ./plan
 import ./polygon { Polygon, Region, Spot }
 import ./room { Corner, Room }
-import ./samples { Sample }
+import ./samples { Sample, Star, with_stars }
 import ./search
 
 // The speck is too small on its page to take the scale from.
@@ -399,8 +399,25 @@ test "just the pieces under the given share are in the slivers' color" (entry: E
   expect marked == slivers.size
 }
 
-test "each sliver has a ring around its middle, and nothing else has" (entry: Entry) {
-  sheet = entry.sheet()
+test "each sliver has a ring, and nothing else has" (entry: Entry) { check_rings(entry.sheet()) }
+
+test "a sliver has its ring on it, whatever it wraps around" (stars: [Star; 6], seed: i16) {
+  job = Job { ..Sample.rectangle.job(400.0), sliver_percent: 100 }
+  check_rings(sheet_for(with_stars(job, stars), seed))
+}
+
+test "a frame around a pillar is red, and has its ring on the frame" {
+  outline = "-500 -500\n500 -500\n500 500\n-500 500\nobstacle\n-4 0\n-81 -56\n-158 0\n-81 56"
+  job = Job { room: Room.read(outline), side: 100.0, sliver_percent: 20 }
+  sheet = sheet_of(job, search.choose(job, [vec2(-5.0, -5.0)]), seed: 1)
+  frame = sheet.region(sheet.only("path", "slivers"))
+  expect frame.holes.size == 1
+  expect sheet.named("circle", "sliver-rings")
+      .count(ring => frame.contains(sheet.measure(ring.anchor())))
+    == 1
+}
+
+fn check_rings(sheet: Sheet) {
   color = sheet.only("circle", "key").get("stroke")
   rings = sheet.elements
     .filter(ring => ring.get("stroke") == color and ring.name == "circle")
@@ -409,12 +426,35 @@ test "each sliver has a ring around its middle, and nothing else has" (entry: En
   expect rings.size == slivers.size
   for i, sliver in slivers {
     ring = rings[i]
-    expect sheet.is_at(sheet.measure(ring.anchor()), polygon.middle(sheet.outline(sliver)))
+    (center, piece) = (sheet.measure(ring.anchor()), sheet.region(sliver))
+    is_on_piece = piece.contains(center) or sheet.is_at_border(center, piece)
+    middle = polygon.middle(piece.outline)
+
+    // It's around the sliver's middle, unless that's off the piece and an obstacle cuts the tile.
+    if not sheet.is_at(center, middle) {
+      expect is_on_piece and (not piece.contains(middle) or sheet.is_at_border(middle, piece))
+      expect sheet.rhombuses().any(tile => {
+        sheet.is_on(center, tile) and sheet.floor().holes.any(hole => sheet.touches(hole, tile))
+      })
+    }
+
+    // A piece that an obstacle has shaped has one of its corners on that obstacle.
+    is_shaped = piece.borders().any(border => border.any(corner => {
+      sheet.floor().holes.any(hole => polygon.outline_is_within(hole, sheet.slack() / 4.0, corner))
+    }))
+
+    if is_shaped { expect is_on_piece }
 
     // It's large enough to notice, and small enough to point at one tile.
     expect 0.2 < ring.number("r") / sheet.scale / sheet.job.side < 0.5
     expect ring.is_line() and ring.order > sliver.order and ring.get("clip-path") == ""
   }
+}
+
+fn Sheet.touches(self, shape: [Spot], tile: [Spot]) -> Bool {
+  overlaps(shape, tile)
+    or shape.any(spot => @is_on(spot, tile))
+    or tile.any(spot => @is_on(spot, shape))
 }
 
 // Follows the directions under the heading, and returns where they put O and A.
