@@ -75,12 +75,12 @@ fn View.polygon(self, corners: [Spot]) -> Html {
   "<polygon points=\"{points}\"/>\n"
 }
 
-// The holes go the other way around from the outline, so SVG leaves them out of a fill or a clip.
+// Rounding can turn a thin hole inside out, so it isn't known by the way that it goes around.
 fn View.region(self, region: Region) -> Html {
   if region.holes.is_empty() { return @polygon(region.outline) }
 
   loops = region.borders().map(border => "M{border.map(corner => @pair(corner)).join(" L")} Z")
-  "<path d=\"{loops.join(" ")}\"/>\n"
+  "<path fill-rule=\"evenodd\" clip-rule=\"evenodd\" d=\"{loops.join(" ")}\"/>\n"
 }
 
 fn View.arc(self, arc: Arc) -> Html {

@@ -11,6 +11,8 @@ const inherited: List<Text> = [
   "stroke-linejoin",
   "stroke-dasharray",
   "clip-path",
+  "fill-rule",
+  "clip-rule",
   "paint-order",
   "font-family",
   "font-size",
@@ -120,8 +122,7 @@ pub fn Element.region(self) -> Region {
     @spots_in(each)
   })
 
-  // SVG fills in a loop that goes the same way as the one around it.
-  expect loops[1..].all(hole => (polygon.area(hole) > 0.0) != (polygon.area(loops[0]) > 0.0))
+  expect @get("fill-rule") == "evenodd" and @get("clip-rule") == "evenodd"
   Region { outline: loops[0], holes: loops[1..] }
 }
 
