@@ -5,6 +5,7 @@ import ./drawing { View, fill, ink, obstacle_fill, sliver_fill }
 import ./floor { Counts, Floor, Job, TileCount }
 import ./halves { Kind }
 import ./polygon { Spot }
+import ./room { Wall }
 import ./search { Choice }
 import ./start
 import ./summary
@@ -29,6 +30,7 @@ pub fn svg(job: Job, choice: Choice, seed: Int) -> Text {
   key_top = F64(heading_height + margin) + view.height.ceil()
   key_height = if floor.obstacles.is_empty() { 170.0 } else { 212.0 }
   var lengths = wall_lengths(job, floor, view)
+  add_obstacle_lengths(job, floor, view, edit lengths)
   marks = setting_out(job, floor, view, edit lengths)
   page: Html = """
     <svg xmlns="http://www.w3.org/2000/svg" viewBox="0 0 {page_width} {key_top + key_height}" font-family="sans-serif" font-size="16" fill="{ink}">
@@ -107,8 +109,7 @@ fn wall_lengths(job: Job, floor: Floor, view: View) -> List<Label> {
     // Behind a thin partition there's more floor, which a label would hide.
     if [15.0, 30.0, 45.0].any(gap => polygon.contains(outline, beside(from, to, gap))) { continue }
 
-    millimeters = F64(wall.to.x - wall.from.x).hypot(F64(wall.to.y - wall.from.y))
-    words = "{millimeters.to_fixed(0)} mm"
+    words = length_of(wall)
 
     // In a notch that narrows, it's the end of a label that reaches the floor.
     box = label_box(words, from, to)
@@ -119,6 +120,31 @@ fn wall_lengths(job: Job, floor: Floor, view: View) -> List<Label> {
   }
 
   labels
+}
+
+// An obstacle goes clockwise, so the outside of each of its walls is on the obstacle.
+fn add_obstacle_lengths(job: Job, floor: Floor, view: View, edit labels: List<Label>) {
+  for number, obstacle in floor.obstacles {
+    outline = obstacle.outline.map(corner => view.place(corner))
+    for i, wall in room.walls_between(job.room.obstacles[number]) {
+      (from, to) = (outline[i], outline[(i + 1) % outline.size])
+      words = length_of(wall)
+      text = wall_label(words, from, to) else continue
+
+      box = label_box(words, from, to)
+      fits =
+        polygon.contains(outline, polygon.middle(box)) and not polygon.outline_crosses(outline, box)
+      if not fits or labels.any(label => label.overlaps(box)) { continue }
+
+      // It has no white edging, so that the gray stays plain.
+      labels.push(Label { element: "<g stroke=\"none\">{text}</g>\n", box })
+    }
+  }
+}
+
+fn length_of(wall: Wall) -> Text {
+  millimeters = F64(wall.to.x - wall.from.x).hypot(F64(wall.to.y - wall.from.y))
+  "{millimeters.to_fixed(0)} mm"
 }
 
 // Returns the spot on the page that's this far out from the middle of a wall.

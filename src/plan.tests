@@ -44,6 +44,13 @@ test "each wall shows its length, if there's space" {
   expect lengths_in(:partitioned) == "990 990 1500 2000 1500"
 }
 
+test "an obstacle shows the lengths that fit inside it" {
+  expect lengths_in(:island) == "2000 1500 2000 1500 500 800 500 800"
+
+  // Each arm of the L has space for one length, and the pipe and the screen for none.
+  expect lengths_in(:cluttered) == "2000 1500 2000 1500 440 400 300 447"
+}
+
 test "a wall's length is outside the room, and never upside down" {
   (left, right) = (vec2(0.0, 100.0), vec2(200.0, 100.0))
   expect wall_label("1 mm", left, right)?.text().contains("translate(100.0 117.0) rotate(0.0)")

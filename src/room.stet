@@ -114,7 +114,7 @@ fn drop_repeats(edit corners: List<Corner>) {
 
 pub fn Room.walls(self) -> List<Wall> { walls_between(@corners) }
 
-fn walls_between(corners: [Corner]) -> List<Wall> {
+pub fn walls_between(corners: [Corner]) -> List<Wall> {
   List.filled_by(corners.size, i => Wall { from: corners[i], to: corners[(i + 1) % corners.size] })
 }
 

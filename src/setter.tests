@@ -536,17 +536,20 @@ test "the chalk line runs through A from wall to wall, along the x axis" (entry:
   expect sheet.tiles_and_pieces().all(shape => shape.order < line.order)
 }
 
-test "a length is written along the wall that has it, outside the room" (entry: Entry) {
+test "a length is written along the wall or side that has it, off the floor" (entry: Entry) {
   sheet = entry.sheet()
-  room = corners_of(sheet.job)
-  walls = List.filled_by(room.size, i => (room[i], room[(i + 1) % room.size]))
+  floor = sheet.floor()
+  walls = floor.borders().flat_map(border => {
+    List.filled_by(border.size, i => (border[i], border[(i + 1) % border.size]))
+  })
+
   labels = sheet.named("text", "wall-lengths")
   expect labels.size >= 2
   for label in labels {
     at = sheet.measure(label.origin)
     (from, to) = walls.min_by(wall => (wall.0.mix(wall.1, 0.5) - at).length()) else panic("a wall")
     expect label.words == "{(to - from).length().round()} mm"
-    expect not polygon.contains(room, at) and (from.mix(to, 0.5) - at).length() * sheet.scale < 30.0
+    expect not floor.contains(at) and (from.mix(to, 0.5) - at).length() * sheet.scale < 30.0
 
     angle = label.degrees.to_radians()
     expect vec2(angle.cos(), -angle.sin()).cross(to - from).abs() < 0.01 * (to - from).length()
@@ -556,13 +559,14 @@ test "a length is written along the wall that has it, outside the room" (entry: 
 // Whether a wall's length is written over some of the floor. Its letters are about 8 wide and 14
 // high.
 fn Sheet.has_a_length_on_the_floor(self) -> Bool {
-  walls = @only("polygon", "walls").points()
+  holes = @named("polygon", "obstacles").map(shape => shape.points())
+  floor = Region { outline: @only("polygon", "walls").points(), holes }
   @named("text", "wall-lengths").any(label => {
     angle = label.degrees.to_radians()
     half_width = 4 * label.words.size
     List.filled_by(2 * half_width + 1, i => F64(i - half_width)).any(x => {
       [-7.0, 0.0, 7.0].any(y => {
-        polygon.contains(walls, label.origin + vec2(x, y).rotate(vec2(angle.cos(), angle.sin())))
+        floor.contains(label.origin + vec2(x, y).rotate(vec2(angle.cos(), angle.sin())))
       })
     })
   })
@@ -671,6 +675,29 @@ test "no writing is on top of other writing, whichever corner is first" (
   for first in 0..corners.size {
     room = Room(corners[first..] + corners[..first])
     expect sheet_for(Job { room, side: 600.0, sliver_percent: 20 }, seed).clashes() == []
+  }
+}
+
+type Extent = Int where 20 <= it <= 600
+
+test "an obstacle's lengths hide no tile and no other writing" (
+  width: Extent,
+  depth: Extent,
+  stars: [Star; 4],
+  seed: i16,
+) {
+  (x, y) = (700 + width, 450 + depth)
+  box = "obstacle\n700 450\n{x} 450\n{x} {y}\n700 {y}"
+  job = Job {
+    room: Room.read("{Sample.rectangle.outline}\n{box}"),
+    side: 400.0,
+    sliver_percent: 20,
+  }
+
+  for obstructed in [job, with_stars(Sample.rectangle.job(400.0), stars)] {
+    sheet = sheet_for(obstructed, seed)
+    expect not sheet.has_a_length_on_the_floor()
+    expect sheet.clashes() == [] and sheet.words_off_the_page() == []
   }
 }
 
