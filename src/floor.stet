@@ -188,13 +188,13 @@ fn Job.fitted(self, tile: Tile, outline: [Spot], obstacles: [Obstacle]) -> LaidT
   shape = tile.shape()
   if obstacles.any(obstacle => obstacle.covers(shape)) { return none }
 
-  holes = obstacles.filter(obstacle => obstacle.cuts(shape)).map(obstacle => obstacle.outline)
-  is_by_obstacle = not holes.is_empty()
+  is_by_obstacle = obstacles.any(obstacle => obstacle.cuts(shape))
   if not is_by_obstacle and not polygon.outline_crosses(outline, shape) {
     is_inside = polygon.contains(outline, middle_of(shape))
     return if is_inside { LaidTile { tile, fit: :whole } } else { none }
   }
 
+  holes = obstacles.filter(obstacle => obstacle.cuts(shape)).map(obstacle => obstacle.outline)
   least_area = polygon.area(shape) * F64(@sliver_percent) / 100.0
   pieces = Region { outline, holes }.pieces_inside(shape)
     .map(region => Piece { region, is_sliver: region.area() < least_area, is_by_obstacle })

@@ -212,7 +212,10 @@ fn runs_left_of(polygon: [Spot], from: Spot, to: Spot, start: Int) -> List<List<
 // Closes the runs into polygons. Along the line, the end of one run and the start of another take
 // turns, so the nth end leads to the nth start. Sorting the two apart keeps that true even where
 // rounding puts a start just before its end.
-fn link_along(runs: [List<Spot>], direction: Spot) -> List<Polygon> {
+fn link_along(take runs: List<List<Spot>>, direction: Spot) -> List<Polygon> {
+  // This is by far the commonest case, and a lone run can only lead to itself.
+  if runs.size == 1 { return runs }
+
   indexes = List.filled_by(runs.size, i => i)
   by_start = indexes.sorted_by(i => runs[i][0].dot(direction))
   by_end = indexes.sorted_by(i => runs[i][runs[i].size - 1].dot(direction))
