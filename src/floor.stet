@@ -88,6 +88,12 @@ spec fn Job.has_marked_slivers(self, laid: LaidTile) -> Bool {
   every piece in pieces { piece.is_sliver == (piece.region.area() < share) }
 }
 
+spec fn LaidTile.keeps_off(self, obstacles: [Obstacle]) -> Bool {
+  every obstacle in obstacles {
+    not obstacle.covers(@tile.shape()) and (@fit is :cut(_) or not obstacle.cuts(@tile.shape()))
+  }
+}
+
 // The only reasons not to lay a tile of the pattern: it lies across the wheel's rim, its bounds
 // don't touch the room, or it has no piece on the floor. Tests check these, since they use floating
 // point.
@@ -106,6 +112,15 @@ pub fn Job.lay(self, position: Position) -> Floor {
 
   claim every laid in result.tiles { @has_marked_slivers(laid) }
 
+  // No tile is laid under an obstacle, and one that an obstacle cuts isn't laid whole.
+  claim every laid in result.tiles { laid.keeps_off(result.obstacles) }
+  claim result.obstacles.size == @room.obstacles.size
+  claim identical(result.outline, @placed(@room.corners, position))
+  claim identical(
+    result.tiles,
+    tiles_near(result.outline).filter_map(tile => @fitted(tile, result.outline, result.obstacles)),
+  )
+
   // The setter isn't told to cut a tile of which nothing is laid.
   claim every laid in result.tiles {
     if laid.fit is :cut(pieces) { not pieces.is_empty() }
@@ -113,7 +128,7 @@ pub fn Job.lay(self, position: Position) -> Floor {
 
   outline = @placed(@room.corners, position)
   obstacles = @room.obstacles.map(corners => Obstacle(@placed(corners, position)))
-  near = pattern.tiles_over(reach_of(outline), disc => touches_room(disc, outline))
+  near = tiles_near(outline)
   Floor { outline, obstacles, tiles: near.filter_map(tile => @fitted(tile, outline, obstacles)) }
 }
 
@@ -136,11 +151,41 @@ pub proof fn leaves_no_gap(job: Job, position: Position, floor: Floor, tile: Til
   }
 }
 
+// At the same position, a tile that no obstacle cuts or covers is laid just as in the bare room.
+pub proof fn obstacles_leave_other_tiles_alone(
+  job: Job,
+  bare: Job,
+  position: Position,
+  laid: LaidTile,
+) {
+  require job.room.corners == bare.room.corners, bare.room.obstacles.is_empty()
+  require identical(job.side, bare.side), job.sliver_percent == bare.sliver_percent
+  require job.lay(position) returns _, bare.lay(position) returns _
+  require every obstacle in job.lay(position).obstacles {
+    not obstacle.cuts(laid.tile.shape()) and not obstacle.covers(laid.tile.shape())
+  }
+
+  claim job.lay(position).tiles.any(each => identical(each, laid))
+    == bare.lay(position).tiles.any(each => identical(each, laid))
+
+  spec (floor, bare_floor) = (job.lay(position), bare.lay(position))
+  prove identical(floor.outline, bare_floor.outline)
+  prove identical(
+    job.fitted(laid.tile, floor.outline, floor.obstacles),
+    bare.fitted(laid.tile, floor.outline, bare_floor.obstacles),
+  )
+}
+
 fn Job.placed(self, corners: [Corner], position: Position) -> Polygon {
   first = @room.corners[0]
   corners.map(corner => {
     position + vec2(F64(corner.x - first.x), F64(corner.y - first.y)).scale(1.0 / @side)
   })
+}
+
+// The obstacles have no say in this, so the pattern carries on behind them.
+fn tiles_near(outline: [Spot]) -> List<Tile> {
+  pattern.tiles_over(reach_of(outline), disc => touches_room(disc, outline))
 }
 
 fn reach_of(outline: [Spot]) -> F64 {

@@ -13,6 +13,8 @@ pub data Start {
 // Begins near the room's middle, so that small errors have the least distance to grow over. Returns
 // none if there's no such point on the floor.
 pub fn find(job: Job, floor: Floor) -> Start? {
+  claim if result is some(start) { floor.region().contains(start.spot) }
+
   middle = polygon.middle(floor.outline)
   var spots = List<Spot>()
   for laid in floor.tiles {
