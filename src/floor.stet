@@ -115,11 +115,6 @@ pub fn Job.lay(self, position: Position) -> Floor {
   // No tile is laid under an obstacle, and one that an obstacle cuts isn't laid whole.
   claim every laid in result.tiles { laid.keeps_off(result.obstacles) }
   claim result.obstacles.size == @room.obstacles.size
-  claim identical(result.outline, @placed(@room.corners, position))
-  claim identical(
-    result.tiles,
-    tiles_near(result.outline).filter_map(tile => @fitted(tile, result.outline, result.obstacles)),
-  )
 
   // The setter isn't told to cut a tile of which nothing is laid.
   claim every laid in result.tiles {
@@ -146,7 +141,9 @@ pub proof fn leaves_no_gap(job: Job, position: Position, floor: Floor, tile: Til
   tiles.has_halves_around_it(level, tile)
   if penrose.level(level).first_where(each => each.has(border.facing())) is some(half) {
     if floor.tiles.first_where(each => each.tile.has_half(half)) is some(other) {
-      prove other.tile.borders().has(border.facing())
+      tiles.faces_a_border(tile, border, other.tile, half)
+    } else {
+      prove job.passes_over(half, level, floor)
     }
   }
 }

@@ -71,3 +71,10 @@ pub proof fn has_halves_around_it(level: Int, tile: Tile) {
     penrose.has_no_gap(level, half.triangle(), border)
   }
 }
+
+// What faces a tile's border is a leg and not a base, so it's a border of the tile across it too.
+pub proof fn faces_a_border(tile: Tile, border: Border, other: Tile, half: Triangle) {
+  require tile.borders().has(border), other.has_half(half), half.has(border.facing())
+
+  claim other.borders().has(border.facing())
+}
