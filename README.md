@@ -1,12 +1,12 @@
 # Floor That Never Repeats
 
-Plans a Penrose floor of thick and thin rhombuses. Give it a room's outline and the tile's side. It
-tries the pattern in many positions, keeps the one with the fewest slivers along the walls (ties go
-to fewer cut tiles), and writes an SVG laying plan.
+Plans a Penrose floor of thick and thin rhombuses. Give it a room's outline, any obstacles that stand
+in it, and the tile's side. It tries the pattern in many positions, keeps the one with the fewest
+slivers (ties go to fewer cut tiles), and writes an SVG laying plan.
 
 The plan shows every tile with its two arcs. Cut tiles are paler, with their offcuts outlined beyond
-the wall, and slivers are red and ringed. It also has the counts, the walls' lengths, and a point
-and a chalk line to start from.
+the wall, slivers are red and ringed, and obstacles are gray. It also has the counts, the lengths of
+the walls and the obstacles' sides, and a point and a chalk line to start from.
 
 ## Running it
 `stet build` makes tmp/main.
@@ -29,6 +29,19 @@ outline from standard input:
 
     printf '0 0\n3600 0\n3600 2400\n0 2400\n' | tmp/main - --side 152.4 --tries 2000 > tmp/room.svg
 
+After the room's corners, a line with just the word `obstacle` begins an island, a pillar or a pipe.
+Its corners follow, in the room's coordinates, until the next such line or the end:
+
+    obstacle  # the island
+    900 700
+    2400 700
+    2400 1300
+    900 1300
+
+There may be any number, of any shape. Each has to be strictly inside the room and clear of the
+others, so draw one that meets a wall into the room's outline. The pattern carries on behind them,
+and the report gains a line, such as `Obstacles: 1`.
+
 | Option | Meaning | Default |
 |-|-|-|
 | `-s`, `--side MM` | The tile's side. With grout, measure between the middles of the joints | required |
@@ -37,10 +50,13 @@ outline from standard input:
 | `--tries N` | How many positions to compare | 200 |
 | `--seed N` | Chooses those positions | 1 |
 
-It exits with 1 if the outline isn't a room, 2 for a wrong option or an outline that can't be read,
-and 3 if the plan can't be written. Time and memory grow with the number of tiles: on four cores,
-74,000 took 3 seconds, and 1.2 million took 45 seconds and 1 GB. Time also grows with the number of
-corners: a round room of 4,500 tiles took 2 seconds with 360 of them, and 20 with 5,760.
+It exits with 1 if the outline isn't a room or an obstacle is faulty, 2 for a wrong option or an
+outline that can't be read, and 3 if the plan can't be written.
+
+Time and memory grow with the number of tiles: on four cores, 74,000 took 3 seconds, and 1.2 million
+took 45 seconds and 1 GB. Time also grows with the number of corners: a round room of 4,500 tiles
+took 2 seconds with 360 of them, and 20 with 5,760. And it grows with the obstacles: a hall of 19,000
+tiles took 1 second with 40 of them, and 9 with 2,400.
 
 ## What's proved
 These hold for every room and position, in any run that finishes. They're about the tiles in their
@@ -52,35 +68,42 @@ exact coordinates, before they're cut or drawn.
 - Wherever two tiles share an edge, arcs of one color end at the same point on it. The curve between
   an arc's ends is only tested.
 - Across each edge of a laid tile is another laid tile that matches it, unless that place is at the
-  wheel's rim or was judged to be outside the room. That those judgments are right, and that the rim
-  is beyond the walls, is only tested.
+  wheel's rim or was judged to be outside the room or under an obstacle. That those judgments are
+  right, and that the rim is beyond the walls, is only tested.
 - Two corners are the same place just when they have the same whole-number coordinates.
 
-These are about a floor once it's been cut. Finding the pieces and their areas is only tested.
+These are about a floor once it's been cut. Finding the pieces, their holes and their areas is
+only tested, and so is finding which tiles an obstacle cuts or covers.
+- No tile that's found to be under an obstacle is laid, and none that's found to be cut by one is
+  laid whole. At the same position, every other tile is laid just as it is without the obstacles.
 - A piece is a sliver just when its area is under the given share of its tile's.
 - The counts of whole and cut, thick and thin are those of the floor's list of tiles. The count of
   slivers is that of its pieces, and the slivers that are handed to the drawing are those pieces.
 - No position that was tried lays a floor with fewer slivers than the chosen one, or with as few
-  slivers and fewer cut tiles. Of equal floors, the first one wins.
+  slivers and fewer cut tiles. Of equal floors, the first one wins. Those floors have the obstacles
+  in place.
 
 ## What's only tested, or checked as it runs
 - That two halves make a rhombus is checked each time that they're joined. So is arithmetic on
   coordinates, which would stop the program if it overflowed.
 - Everything in floating point is tested: where a corner is in millimeters, which tiles reach the
-  room, and cutting them to the walls. So it's tests that show that the room is covered right up to
-  its walls. They also show that no tile is listed twice.
+  room, and cutting them to the walls and obstacles. So it's tests that show that the room is covered
+  right up to those, and that no piece reaches under an obstacle. They also show that no tile is
+  listed twice.
 - Nothing about the picture is proved. Tests read the finished SVG of several rooms, at generated
-  sides and seeds, and measure it against what was entered: the walls and their lengths, each tile's
-  size and color, the key, each arc's curve, the slivers and their rings, A, O and the chalk line.
-  They check that no mark hides a tile, and that writing stays on the page and off other writing.
-  They use a small SVG reader of their own, which estimates letters' widths, and not a browser.
-- Reading the outline, that the plan isn't saved over it, the options, the printed report, and that
-  a seed gives the same plan again are tested.
+  sides and seeds, and measure it against what was entered: the walls, the obstacles and their
+  lengths, each tile's size and color, the key, each arc's curve, the slivers and their rings, A, O
+  and the chalk line. They check that no mark hides a tile, and that writing stays on the page and
+  off other writing. They use a small SVG reader of their own, which estimates letters' widths, and
+  not a browser.
+- Reading the outline, refusing a faulty obstacle, that the plan isn't saved over the outline, the
+  options, the printed report, and that a seed gives the same plan again are tested.
 
 ## The code
 From the bottom up, src/ has `lattice` (exact corners), `halves` (subdivision), `tiles` (rhombuses
-and arcs), `pattern` (covering a region), `room` (the outline), `polygon` (cutting), `floor` (one
-position), `search` (the best one) and `start`. `drawing`, `plan` and `summary` present the result.
+and arcs), `pattern` (covering a region), `room` (the outline and its obstacles), `polygon`
+(cutting), `floor` (one position), `search` (the best one) and `start`. `drawing`, `plan` and
+`summary` present the result.
 
 `exact` (the plane without rounding) and `penrose` (the whole pattern) are a model that only claims
 use, and src/proofs/ has the lemmas. src/setter.tests measures the plan.

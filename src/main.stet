@@ -11,7 +11,7 @@ import ./search { Tries }
 import ./summary
 
 // Plans a Penrose floor. ROOM has a line for each corner, in order, with its x and y in
-// millimeters.
+// millimeters. A line with the word "obstacle" begins the corners of an island, a pillar or a pipe.
 data Options {
   room: cli.FileOrDash,
   side: Side,            // the length of a tile's side
