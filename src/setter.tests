@@ -88,8 +88,10 @@ fn Sheet.is_on(self, spot: Spot, shape: [Spot]) -> Bool {
   polygon.contains(shape, spot) or polygon.outline_is_within(shape, @slack(), spot)
 }
 
+// A speck may be rounded to one point, which has no sides to measure to.
 fn Sheet.is_at_border(self, spot: Spot, region: Region) -> Bool {
-  region.borders().any(border => polygon.outline_is_within(border, @slack(), spot))
+  @is_at(spot, region.outline[0])
+    or region.borders().any(border => polygon.outline_is_within(border, @slack(), spot))
 }
 
 fn Sheet.named(self, name: Str, group: Str) -> List<Element> {
@@ -406,6 +408,14 @@ test "a sliver has its ring on it, whatever it wraps around" (stars: [Star; 6], 
   check_rings(sheet_for(with_stars(job, stars), seed))
 }
 
+test "a speck beside an obstacle has its ring, though it's rounded to one point" {
+  job = Job { ..Sample.rectangle.job(400.0), sliver_percent: 100 }
+  star = Star { x: 1917, y: 256, size: 698, radii: [3, 3, 60, 91, 3] }
+  sheet = sheet_for(with_stars(job, [star]), seed: 2)
+  expect sheet.slivers().any(sliver => sliver.points().all(spot => spot == sliver.points()[0]))
+  check_rings(sheet)
+}
+
 test "a frame around a pillar is red, and has its ring on the frame" {
   outline = "-500 -500\n500 -500\n500 500\n-500 500\nobstacle\n-4 0\n-81 -56\n-158 0\n-81 56"
   job = Job { room: Room.read(outline), side: 100.0, sliver_percent: 20 }
@@ -537,7 +547,14 @@ test "the chalk line runs through A from wall to wall, along the x axis" (entry:
 }
 
 test "a length is written along the wall or side that has it, off the floor" (entry: Entry) {
-  sheet = entry.sheet()
+  check_lengths(entry.sheet())
+}
+
+test "a length in an obstacle's narrow arm is centered on its own side" {
+  check_lengths(sheet_for(Sample.cluttered.job(570.4), seed: 12097))
+}
+
+fn check_lengths(sheet: Sheet) {
   floor = sheet.floor()
   walls = floor.borders().flat_map(border => {
     List.filled_by(border.size, i => (border[i], border[(i + 1) % border.size]))
@@ -547,7 +564,15 @@ test "a length is written along the wall or side that has it, off the floor" (en
   expect labels.size >= 2
   for label in labels {
     at = sheet.measure(label.origin)
-    (from, to) = walls.min_by(wall => (wall.0.mix(wall.1, 0.5) - at).length()) else panic("a wall")
+    nearest = walls.sorted_by(wall => (wall.0.mix(wall.1, 0.5) - at).length())
+
+    // In a narrow obstacle the far side may be nearer, but a length is centered on its own.
+    is_in_obstacle = polygon.contains(floor.outline, at)
+    (from, to) = nearest.first_where(wall => {
+      off_center = (at - wall.0.mix(wall.1, 0.5)).dot((wall.1 - wall.0).normalize_or_zero())
+      not is_in_obstacle or off_center.abs() <= sheet.slack()
+    }) else panic("a wall")
+
     expect label.words == "{(to - from).length().round()} mm"
     expect not floor.contains(at) and (from.mix(to, 0.5) - at).length() * sheet.scale < 30.0
 
