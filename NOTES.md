@@ -1,9 +1,7 @@
 # Notes
 
 ## Open questions
-- **Which obstacle is the first faulty one, when two clash?** Here both are faulty. So if 1 clashes
-  with 3, and 2 is outside the room, the message is about 1 and 3. An obstacle that isn't a shape,
-  with too few corners or sides that meet, clashes with nothing, and is reported in its own turn.
+None.
 
 ## Rules that must always hold
 1. Tiles meet edge to edge. Nothing is laid under an obstacle, and all the rest of the room is
@@ -16,6 +14,10 @@
 6. The counts of whole tiles, cut tiles and slivers are those of the plan that I lay from.
 7. The same room, options and seed give me the same plan again.
 8. At the same position, an obstacle changes only the tiles that it takes some part of.
+9. With `--start`, A is at the point that I gave, and a tile's edge runs right from it along the
+   chalk line.
+10. Without `--start`, the plan and the report are exactly as they were before there was such an
+    option, and take no longer.
 
 ## Other rules that a user would notice
 - A sliver goes by its area, less any holes, and not by its width. A piece counts however small it is.
@@ -35,13 +37,19 @@
 - An obstacle is strictly inside the room, and neither touches another nor lies inside one. If it
   meets a wall, the message says to draw it into the room's outline.
 - Only one fault is reported: a bad line anywhere, or else the room's, or else that of the first
-  faulty obstacle, as `obstacle N`. Where two clash, both are named.
+  faulty obstacle, as `obstacle N`. Where two clash, both are faulty, and both are named. An
+  obstacle that isn't a shape clashes with nothing, and is reported in its own turn.
 - Corners are within 1,000 km of 0 0, which is what exact arithmetic allows. A side is from 1 mm to
   1,000 km. The number of tiles has no limit but memory.
 - The plan is never saved over the outline that it was read from, or over an exact copy of it. If
   another program changes the outline on its way through a pipe, its file isn't recognized.
-- The starting point is the left end of a tile edge that's parallel to the x axis, on the floor and
+- Without `--start`, A is the left end of a tile edge that's parallel to the x axis, on the floor and
   nearest to the average of the room's own corners. If there's no such point, the plan gives none.
+- With `--start`, each position that's tried first slides the shortest way that brings such an end
+  onto the point, and it's those floors that are compared. The end may come from off the floor.
+- A point that's level with O is `0 mm up` from it, and one straight above or below is `0 mm right`.
+- A `--start` of the wrong form is refused before the outline is read, as any wrong option is. One
+  that's off the floor, however far, is only refused once the outline is found to be sound.
 - A wall's length is written outside the room, and an obstacle's lengths inside it. One is left off
   if it wouldn't fit, or would hide tiles or other writing.
 - An obstacle is gray and edged like a wall, and hides no sliver. Offcuts are outlined inside it, but
