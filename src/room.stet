@@ -29,6 +29,13 @@ pub type ObstacleFault =
   | inside(other: Int)
   | around(other: Int)
 
+// Why a point isn't strictly on the floor.
+pub type OffFloor =
+  | outside_room
+  | on_wall(Wall)
+  | in_obstacle(number: Int)
+  | on_obstacle(number: Int)
+
 pub Corner is Shown {
   fn text(self) -> LogLine { "({@x}, {@y})" }
 }
@@ -58,6 +65,17 @@ ObstacleFault is Shown {
       :meets(other) => "touches or overlaps obstacle {other}"
       :inside(other) => "lies inside obstacle {other}"
       :around(other) => "has obstacle {other} inside it"
+    }
+  }
+}
+
+pub OffFloor is Shown {
+  fn text(self) -> LogLine {
+    match self {
+      :outside_room => "is outside the room"
+      :on_wall(wall) => "is on the wall from {wall.from} to {wall.to}"
+      :in_obstacle(number) => "is inside obstacle {number}"
+      :on_obstacle(number) => "is on the edge of obstacle {number}"
     }
   }
 }
@@ -113,6 +131,18 @@ fn drop_repeats(edit corners: List<Corner>) {
 }
 
 pub fn Room.walls(self) -> List<Wall> { walls_between(@corners) }
+
+pub fn Room.check_on_floor(self, point: Corner) {
+  walls = @walls()
+  if walls.first_where(wall => wall.has(point)) is some(wall) { fail OffFloor.on_wall(wall) }
+  if not encloses(walls, point) { fail OffFloor.outside_room }
+
+  for i, obstacle in @obstacles {
+    sides = walls_between(obstacle)
+    if sides.any(side => side.has(point)) { fail OffFloor.on_obstacle(i + 1) }
+    if encloses(sides, point) { fail OffFloor.in_obstacle(i + 1) }
+  }
+}
 
 pub fn walls_between(corners: [Corner]) -> List<Wall> {
   List.filled_by(corners.size, i => Wall { from: corners[i], to: corners[(i + 1) % corners.size] })

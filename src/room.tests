@@ -232,3 +232,42 @@ test "obstacles are accepted just if each is strictly inside, and shares no poin
     none => expect obstacles_of(outline).size == covered.size
   }
 }
+
+fn place_of(outline: Str, x: Millimeters, y: Millimeters) -> Text {
+  room = Room.read(outline) catch e { panic("it's a room: {e}") }
+  room.check_on_floor(Corner { x, y }) catch e { return "{e}" }
+  "is on the floor"
+}
+
+test "a point is on the floor just if it's strictly inside the room, and clear of the obstacles" {
+  diamond = "obstacle\n7 2\n9 4\n7 6\n5 4\n"
+  outline = "0 0\n12 0\n12 8\n4 8\n4 4\n0 4\n" + square(1, 1, 2) + diamond
+  for x in -2..=14 {
+    for y in -2..=10 {
+      (from_square, from_diamond) =
+        (max((x - 2).abs(), (y - 2).abs()), (x - 7).abs() + (y - 4).abs())
+
+      expected = if not (0 <= x <= 12 and 0 <= y <= 8) or (x < 4 and y > 4) {
+        "is outside the room"
+      } else if x is 0 | 12 or y is 0 | 8 or (x <= 4 and y >= 4) {
+        "is on the wall from "
+      } else if from_square <= 1 {
+        if from_square == 1 { "is on the edge of obstacle 1" } else { "is inside obstacle 1" }
+      } else if from_diamond <= 2 {
+        if from_diamond == 2 { "is on the edge of obstacle 2" } else { "is inside obstacle 2" }
+      } else {
+        "is on the floor"
+      }
+
+      expect place_of(outline, x, y).starts_with(expected)
+    }
+  }
+}
+
+test "a point is told from a slanting wall exactly, however long the wall is" {
+  outline = "-1000000000 -1000000000\n1000000000 999999998\n-1000000000 1000000000"
+  expect place_of(outline, 0, -1)
+    == "is on the wall from (-1000000000, -1000000000) to (1000000000, 999999998)"
+  expect place_of(outline, 1, 0) == "is on the floor"
+  expect place_of(outline, -1, -2) == "is outside the room"
+}
