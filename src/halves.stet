@@ -92,6 +92,12 @@ pub spec fn Edge.border(self) -> Border {
 // Returns the edge that a half on the other side has to have.
 pub fn Edge.facing(self) -> Edge { Edge { ..self, is_on_left: not @is_on_left } }
 
+// Returns none unless it's a tile's edge that's parallel to the x axis.
+pub fn Edge.left_end(self) -> Point? {
+  if @to.minus(@from) == step(0) { return @from }
+  if @from.minus(@to) == step(0) { @to } else { none }
+}
+
 pub fn Half.gold_leg(self) -> Edge {
   claim result.border() == @triangle().gold_leg()
 

@@ -1,6 +1,5 @@
 // Where the setter begins, so that the pattern lands in the position that was chosen.
 import ./floor { Floor, Job }
-import ./lattice { step }
 import ./polygon { Spot }
 
 // The left end of a tile's edge that's parallel to the x axis. A chalk line along that edge fixes
@@ -19,8 +18,7 @@ pub fn find(job: Job, floor: Floor) -> Start? {
   var spots = List<Spot>()
   for laid in floor.tiles {
     for edge in laid.tile.edges() {
-      if edge.to.minus(edge.from) == step(0) { spots.push(edge.from.place()) }
-      if edge.from.minus(edge.to) == step(0) { spots.push(edge.to.place()) }
+      if edge.left_end() is some(end) { spots.push(end.place()) }
     }
   }
 
