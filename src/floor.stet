@@ -18,9 +18,10 @@ pub data Job {
   room: Room,
   side: Side,
   sliver_percent: Percent,  // a piece with less than this much of its tile is a sliver
+  start: Corner? = none,    // where A has to be, which is strictly on the floor
 }
 
-// The spot of the pattern that the room's first corner is put on.
+// The spot of the pattern that the room's first corner is put on, before any slide to the start.
 pub type Position = Spot
 
 pub data Piece {
@@ -121,8 +122,9 @@ pub fn Job.lay(self, position: Position) -> Floor {
     if laid.fit is :cut(pieces) { not pieces.is_empty() }
   }
 
-  outline = @placed(@room.corners, position)
-  obstacles = @room.obstacles.map(corners => Obstacle(@placed(corners, position)))
+  slid = @slid(position)
+  outline = @placed(@room.corners, slid)
+  obstacles = @room.obstacles.map(corners => Obstacle(@placed(corners, slid)))
   near = tiles_near(outline)
   Floor { outline, obstacles, tiles: near.filter_map(tile => @fitted(tile, outline, obstacles)) }
 }
@@ -157,6 +159,7 @@ pub proof fn obstacles_leave_other_tiles_alone(
 ) {
   require job.room.corners == bare.room.corners, bare.room.obstacles.is_empty()
   require identical(job.side, bare.side), job.sliver_percent == bare.sliver_percent
+  require job.start == bare.start
   require job.lay(position) returns _, bare.lay(position) returns _
   require every obstacle in job.lay(position).obstacles {
     not obstacle.cuts(laid.tile.shape()) and not obstacle.covers(laid.tile.shape())
@@ -173,11 +176,26 @@ pub proof fn obstacles_leave_other_tiles_alone(
   )
 }
 
-fn Job.placed(self, corners: [Corner], position: Position) -> Polygon {
+// Slides the shortest way that brings the left end of a level edge onto the start, if there is one.
+fn Job.slid(self, position: Position) -> Position {
+  start = @start else return position
+  spot = @place(start, position)
+  position + (pattern.nearest_left_end(spot).place() - spot)
+}
+
+// Returns how far a point is from the room's first corner, in millimeters.
+pub fn Job.offset(self, point: Corner) -> Spot {
   first = @room.corners[0]
-  corners.map(corner => {
-    position + vec2(F64(corner.x - first.x), F64(corner.y - first.y)).scale(1.0 / @side)
-  })
+  vec2(F64(point.x - first.x), F64(point.y - first.y))
+}
+
+// Returns where a point is in the pattern, given where the room's first corner is.
+pub fn Job.place(self, point: Corner, first: Spot) -> Spot {
+  first + @offset(point).scale(1.0 / @side)
+}
+
+fn Job.placed(self, corners: [Corner], position: Position) -> Polygon {
+  corners.map(corner => @place(corner, position))
 }
 
 // The obstacles have no say in this, so the pattern carries on behind them.

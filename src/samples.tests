@@ -30,8 +30,8 @@ type Radius = Int where 3 <= it <= 100
 // A star of five corners, anywhere in the rectangle. Its radii are in percent of its size.
 pub data Star { x: Across, y: Up, size: StarSize, radii: [Radius; 5] }
 
-type Across = Int where 20 <= it <= 1980
-type Up = Int where 20 <= it <= 1480
+pub type Across = Int where 20 <= it <= 1980
+pub type Up = Int where 20 <= it <= 1480
 type StarSize = Int where 10 <= it <= 700
 
 fn Star.corners(self) -> List<Corner> {
@@ -51,4 +51,22 @@ pub fn with_stars(take job: Job, stars: [Star]) -> Job {
   }
 
   job
+}
+
+// Chooses a start so far from a point by the first corner, which is on the floor of every sample
+// but the speck. The distance is halved until the start is on the floor too.
+pub fn with_start(job: Job, right: Across, up: Up) -> Job {
+  first = job.room.corners[0]
+  var x: Int = right, y: Int = up
+  loop {
+    start = Corner { x: first.x + 30 + x, y: first.y + 20 + y }
+    job.room.check_on_floor(start) catch e {
+      if x == 0 and y == 0 { panic("the last resort {e}") }
+      x /= 2
+      y /= 2
+      continue
+    }
+
+    return Job { ..job, start }
+  }
 }

@@ -1,4 +1,4 @@
-import ./samples { Sample, Star, with_stars }
+import ./samples { Across, Sample, Star, Up, with_stars, with_start }
 
 fn winner_among(pairs: [(Int, Int)]) -> Int {
   winner_of(pairs.map(((slivers, cuts)) => Score { slivers, cuts }))
@@ -36,6 +36,16 @@ test "no position is better with the obstacles in place" (stars: [Star; 4], seed
   best = choose(job, candidates).floor.counts()
   for position in candidates {
     other = job.lay(position).counts()
+    expect (best.slivers, best.cut()) <= (other.slivers, other.cut())
+  }
+}
+
+test "positions are compared once they've slid to the start" (right: Across, up: Up, seed: Int) {
+  job = with_start(Sample.island.job(250.0), right, up)
+  candidates = positions(seed, 6)
+  best = choose(job, candidates).floor.counts()
+  for position in candidates {
+    other = job.lay(job.lay(position).outline[0]).counts()
     expect (best.slivers, best.cut()) <= (other.slivers, other.cut())
   }
 }

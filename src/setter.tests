@@ -6,7 +6,7 @@ import ./picture { Element, brightness, numbers_in }
 import ./plan
 import ./polygon { Polygon, Region, Spot }
 import ./room { Corner, Room }
-import ./samples { Sample, Star, with_stars }
+import ./samples { Across, Sample, Star, Up, with_stars, with_start }
 import ./search
 
 // The speck is too small on its page to take the scale from.
@@ -19,6 +19,7 @@ data Entry {
   side: TenthsOfMillimeters,
   sliver_percent: Percent,
   seed: i16,
+  start: (Across, Up)?,
 }
 
 data Sheet {
@@ -29,14 +30,16 @@ data Sheet {
 }
 
 fn Entry.sheet(self) -> Sheet {
-  entered = @sample.job(1.0).room
-  corners = entered.corners
+  var job = Job { ..@sample.job(F64(@side) / 10.0), sliver_percent: @sliver_percent }
+  if @start is some((right, up)) { job = with_start(job, right, up) }
+
+  corners = job.room.corners
   first = Int(@first_corner) % corners.size
-  room = Room(corners[first..] + corners[..first], entered.obstacles) catch e {
+  room = Room(corners[first..] + corners[..first], job.room.obstacles) catch e {
     panic("it's the same room: {e}")
   }
 
-  sheet_for(Job { room, side: F64(@side) / 10.0, sliver_percent: @sliver_percent }, @seed)
+  sheet_for(Job { ..job, room }, @seed)
 }
 
 fn sheet_for(job: Job, seed: Int) -> Sheet {
@@ -513,7 +516,7 @@ test "A and O are marked where the directions put them" (entry: Entry) {
 }
 
 test "A begins the level edge on the floor that's nearest to the room's middle" (entry: Entry) {
-  sheet = entry.sheet()
+  sheet = Entry { ..entry, start: none }.sheet()
   floor = sheet.floor()
   inside =
     sheet.level_edges().filter(spot => floor.contains(spot) and not sheet.is_at_border(spot, floor))
@@ -528,6 +531,18 @@ test "A begins the level edge on the floor that's nearest to the room's middle" 
   expect floor.contains(a) or sheet.is_at_border(a, floor)
   expect sheet.level_edges().any(spot => sheet.is_at(spot, a))
   expect inside.all(spot => (spot - middle).length() > (a - middle).length() - 2.0 * sheet.slack())
+}
+
+test "a chosen A is at its point, and a tile's edge runs right from it" (
+  entry: Entry,
+  start: (Across, Up),
+) {
+  sheet = Entry { ..entry, start }.sheet()
+  chosen = spots_of([sheet.job.start else panic("it was chosen")])[0]
+  expect sheet.follow_directions() == (corners_of(sheet.job)[0], chosen)
+  expect sheet.is_at(sheet.mark("A"), chosen)
+  expect sheet.level_edges().any(spot => sheet.is_at(spot, chosen))
+  expect sheet.clashes() == [] and sheet.words_off_the_page() == []
 }
 
 test "the chalk line runs through A from wall to wall, along the x axis" (entry: Entry) {
@@ -762,4 +777,11 @@ test "all of the writing is on the page, however long the numbers that were ente
   sheet = sheet_for(Job { room, side: F64(side) / 7.0, sliver_percent: 100 }, seed)
   expect sheet.words_off_the_page() == []
   expect sheet.clashes() == []
+}
+
+test "the directions fit on the page for the farthest start that there can be" {
+  room = Room.read("-1000000000 1000000000\n1000000000 -1000000000\n1000000000 1000000000")
+  start = Corner { x: 999_999_999, y: -999_999_998 }
+  sheet = sheet_for(Job { room, side: 5e8, sliver_percent: 20, start }, seed: 1)
+  expect sheet.words_off_the_page() == []
 }

@@ -9,9 +9,15 @@ pub data Start {
   offset: Spot,  // from the room's first corner, in millimeters
 }
 
+// Begins at the point that the setter chose, if he did.
+pub fn find(job: Job, floor: Floor) -> Start? {
+  point = job.start else return near_middle(job, floor)
+  Start { spot: job.place(point, floor.outline[0]), offset: job.offset(point) }
+}
+
 // Begins near the room's middle, so that small errors have the least distance to grow over. Returns
 // none if there's no such point on the floor.
-pub fn find(job: Job, floor: Floor) -> Start? {
+fn near_middle(job: Job, floor: Floor) -> Start? {
   claim if result is some(start) { floor.region().contains(start.spot) }
 
   middle = polygon.middle(floor.outline)

@@ -1,6 +1,7 @@
 import vectors { vec2 }
-import ./room { Room }
-import ./samples { Sample }
+import ./room { Corner, Room }
+import ./search
+import ./samples { Across, Sample, Up, with_start }
 
 test "measuring from the first corner finds a tile's edge along the x axis" (x: i16, y: i16) {
   job = each(Sample.rectangle, Sample.ell, Sample.triangle).job(150.0)
@@ -32,4 +33,58 @@ test "a floor that's only a narrow rim around an obstacle has no starting point"
   room = Room.read("0 0\n900 0\n900 900\n0 900\nobstacle\n1 1\n899 1\n899 899\n1 899")
   job = Job { room, side: 200.0, sliver_percent: 20 }
   expect find(job, job.lay(vec2(3.3, 7.1))) is none
+}
+
+test "a chosen start is measured exactly, and a distance of nothing is right or up" {
+  room = Room.read("70 80\n70 -100\n300 -100\n300 300\n-200 300\n-200 80")
+  (x, y, words) = each(
+    (70, 81, "0 mm right and 1 mm up"),
+    (71, 80, "1 mm right and 0 mm up"),
+    (-199, 299, "269 mm left and 219 mm up"),
+    (299, -99, "229 mm right and 179 mm down"),
+  )
+
+  job = Job { room, side: each(152.4, 1e9), sliver_percent: 20, start: Corner { x, y } }
+  for position in search.positions(1, 8) {
+    expect find(job, job.lay(position))?.directions(job)
+      == "Start at A, {words} from O, the corner at (70, 80)."
+  }
+}
+
+type Roomy = Sample where it != :speck
+
+// The corners that have another of the same tile one side to their right.
+fn left_ends(floor: Floor) -> List<Spot> {
+  floor.tiles.flat_map(laid => {
+    shape = laid.tile.shape()
+    shape.filter(left => shape.any(right => (right - left - vec2(1.0, 0.0)).length() < 1e-9))
+  })
+}
+
+test "the whole room slides the shortest way that puts a level edge at the chosen start" (
+  sample: Roomy,
+  right: Across,
+  up: Up,
+  x: i16,
+  y: i16,
+) {
+  free = sample.job(300.0)
+  job = with_start(free, right, up)
+  position = vec2(F64(x) / 7.0, F64(y) / 7.0)
+  (before, after) = (free.lay(position), job.lay(position))
+  slide = after.outline[0] - position
+  for i, border in after.region().borders() {
+    for j, corner in border {
+      expect (corner - before.region().borders()[i][j] - slide).length() < 1e-9
+    }
+  }
+
+  start = find(job, after) else panic("it was chosen")
+  expect left_ends(after).any(end => (end - start.spot).length() < 1e-9)
+
+  // This floor has the ends within five sides of where the start was, even beyond the walls.
+  was = start.spot - slide
+  square = Job { room: Room.read("0 0\n10 0\n10 10\n0 10"), side: 1.0, sliver_percent: 20 }
+  ends = left_ends(square.lay(was - vec2(5.0, 5.0)))
+  expect slide.length() < 5.0 and ends.all(end => (end - was).length() > slide.length() - 1e-9)
 }
