@@ -8,6 +8,7 @@ import ./floor { Job, Percent, Side }
 import ./plan
 import ./room { Room }
 import ./search { Tries }
+import ./start
 import ./summary
 
 // Plans a Penrose floor. ROOM has a line for each corner, in order, with its x and y in
@@ -19,10 +20,15 @@ data Options {
   sliver: Percent = 20,  // a piece with less than this much of its tile is a sliver
   tries: Tries = 200,    // how many positions of the pattern to compare
   seed: Int = 1,         // chooses those positions
+  start: start.Entry?,   // where to put A, in whole millimeters in the outline's coordinates
 }
 
 Options is cli.Cli {
-  room as "ROOM", side as "-s --side MM", out as "-o --out", sliver as "--sliver PERCENT"
+  room as "ROOM",
+  side as "-s --side MM",
+  out as "-o --out",
+  sliver as "--sliver PERCENT",
+  start as "--start X,Y"
 }
 
 type WouldReplaceOutline {}
@@ -46,7 +52,13 @@ fn main() -> u8 {
   }
 
   outline = Room.read(entered.utf8_lossy()) catch e { return io.report(1, "penrose-floor: {e}") }
-  job = Job { room: outline, side: options.side, sliver_percent: options.sliver }
+  var job = Job { room: outline, side: options.side, sliver_percent: options.sliver }
+  if options.start is some(entry) {
+    job.start = start.read(entry, job.room) catch e {
+      return io.report(2, "penrose-floor: --start {e}")
+    }
+  }
+
   choice = search.choose(job, search.positions(options.seed, options.tries))
   svg = plan.svg(job, choice, options.seed)
   save_plan(svg, options.out?.path(), entered) catch e {

@@ -3,6 +3,9 @@ import server/scenarios { CommandResult, read_file, run_command }
 
 const hall = "0 0\n2000 0\n2000 1500\n0 1500\n"
 
+const kitchen =
+  "0 0\n1000 0\n1400 -500\n2600 -500\n3000 0\n4200 0\n4200 1900\n2500 1900\n2500 3100\n0 3100\n"
+
 fn with_tool(scene: fn()) {
   scenarios.run(main, autostart: false, files: [("hall.txt", hall)], scene)
 }
@@ -28,9 +31,7 @@ test "it reports the counts of the best position" with scenarios {
 }
 
 test "the search counts the slivers around an island" with scenarios {
-  outline =
-    "0 0\n1000 0\n1400 -500\n2600 -500\n3000 0\n4200 0\n4200 1900\n2500 1900\n2500 3100\n0 3100\n\n"
-      + "obstacle  # the island\n900 700\n2400 700\n2400 1300\n900 1300\n"
+  outline = kitchen + "\nobstacle  # the island\n900 700\n2400 700\n2400 1300\n900 1300\n"
   with_tool(() => {
     expect run_command("- --side 200", input: outline).stderr == """
               whole     cut   total
@@ -204,5 +205,153 @@ test "a missing file or a wrong option exits with 2" with scenarios {
     for options in ["", "-s 0.15", "-s nan", "-s 2e9", "-s 200 --tries 0", "-s 200 --sliver 101"] {
       expect run_command("hall.txt {options}".trim()).exit_code == 2
     }
+  })
+}
+
+// Saves a plan, and checks that it has the report's directions and number of tiles.
+fn report_of(options: Str, outline: Str) -> Text {
+  run = run_command("- {options} --out plan.svg", input: outline)
+  expect run.exit_code == 0 and run.stdout == ""
+
+  (page, lines) = (read_file("plan.svg") else panic("it was saved"), run.stderr.lines())
+  expect page.contains(">{lines[lines.size - 1]}<")
+  expect page.contains(">{lines[3].words().list()[3]} tiles in all<")
+  run.stderr
+}
+
+test "A goes where --start says" with scenarios {
+  outline = kitchen
+  with_tool(() => {
+    expect report_of("--side 200 --start 1250,1500 --tries 1", outline) == """
+              whole     cut   total
+      Thick     191      74     265
+      Thin      120      47     167
+      All       311     121     432
+      Slivers: 52 (pieces under 20% of a tile)
+      One position was tried, from seed 1.
+      Start at A, 1250 mm right and 1500 mm up from O, the corner at (0, 0).
+
+      """
+  })
+}
+
+test "a chosen start may be beside an island" with scenarios {
+  outline = kitchen + "obstacle\n900 700\n2400 700\n2400 1300\n900 1300\n"
+  with_tool(() => {
+    expect report_of("--side 200 --start 1650,650 --tries 1", outline) == """
+              whole     cut   total
+      Thick     164      89     253
+      Thin      103      57     160
+      All       267     146     413
+      Slivers: 49 (pieces under 20% of a tile)
+      Obstacles: 1
+      One position was tried, from seed 1.
+      Start at A, 1650 mm right and 650 mm up from O, the corner at (0, 0).
+
+      """
+  })
+}
+
+test "a chosen start may be negative, and left of and below O" with scenarios {
+  outline = "500 400\n-1900 400\n-1900 -1300\n500 -1300\n"
+  with_tool(() => {
+    expect report_of("--side 152.4 --start -700,-450 --tries 1", outline) == """
+              whole     cut   total
+      Thick     113      54     167
+      Thin       74      29     103
+      All       187      83     270
+      Slivers: 36 (pieces under 20% of a tile)
+      One position was tried, from seed 1.
+      Start at A, 1200 mm left and 850 mm down from O, the corner at (500, 400).
+
+      """
+  })
+}
+
+test "a start straight above O is 0 mm right" with scenarios {
+  outline = "0 0\n1530 900\n1130 2100\n-1130 2100\n-1530 900\n"
+  with_tool(() => {
+    expect report_of("--side 200 --start 0,1000 --tries 1", outline) == """
+              whole     cut   total
+      Thick      65      37     102
+      Thin       38      28      66
+      All       103      65     168
+      Slivers: 14 (pieces under 20% of a tile)
+      One position was tried, from seed 1.
+      Start at A, 0 mm right and 1000 mm up from O, the corner at (0, 0).
+
+      """
+  })
+}
+
+test "a chosen start needs no whole tile" with scenarios {
+  outline = "0 0\n700 0\n700 1500\n0 1500\n"
+  with_tool(() => {
+    expect report_of("--side 400 --start 350,750 --tries 1", outline) == """
+              whole     cut   total
+      Thick       0      11      11
+      Thin        0       6       6
+      All         0      17      17
+      Slivers: 6 (pieces under 20% of a tile)
+      One position was tried, from seed 1.
+      Start at A, 350 mm right and 750 mm up from O, the corner at (0, 0).
+
+      """
+  })
+}
+
+test "the other options may be given with --start" with scenarios {
+  start = room.Corner { x: 700, y: 450 }
+  job = Job { room: Room.read(hall), side: 304.8, sliver_percent: 35, start }
+  choice = search.choose(job, search.positions(9, 6))
+  with_tool(() => {
+    expect run_command("hall.txt --start=700,450 -s 304.8 --sliver 35 --seed 9 --tries 6")
+      == CommandResult {
+        stdout: plan.svg(job, choice, seed: 9),
+        stderr: summary.report(job, choice, seed: 9) + "\n",
+      }
+  })
+}
+
+test "a start that's off the floor exits with 2, and no plan is written" with scenarios {
+  outline = hall + "obstacle\n600 500\n900 500\n900 800\n600 800\n" + post
+  (point, message) = each(
+    ("750,650", "is inside obstacle 1"),
+    ("300,250", "is on the edge of obstacle 2"),
+    ("1000,0", "is on the wall from (0, 0) to (2000, 0)"),
+    ("-1,700", "is outside the room"),
+    ("1000,1000000001", "is outside the room"),
+    ("-99999999999999999999,700", "is outside the room"),
+  )
+
+  with_tool(() => {
+    for out in ["", " -o plan.svg"] {
+      expect run_command("- -s 200 --start {point}{out}", input: outline)
+        == refusal(2, "--start {message}")
+    }
+
+    expect read_file("plan.svg") is none
+  })
+}
+
+test "a start of the wrong form exits with 2, and no plan is written" with scenarios {
+  with_tool(() => {
+    for point in [
+      "1000.5,700", "1000", "1000,", ",700", "1,2,3", "1000;700", "1e3,7", "5,--7", "",
+    ] {
+      run = run_command("hall.txt -s 200 -o plan.svg --start={point}")
+      expect run.exit_code == 2 and run.stdout == ""
+      expect run.stderr.contains("--start") and run.stderr.contains("two whole numbers")
+    }
+
+    expect read_file("plan.svg") is none
+  })
+}
+
+test "a faulty outline exits with 1, wherever the start is" with scenarios {
+  point = each("1000,700", "1000,0", "250,250", "-5,-5", "99999999999999999999,0")
+  with_tool(() => {
+    expect run_command("- -s 200 --start {point}", input: hall + post + post)
+      == refusal(1, "obstacle 1 touches or overlaps obstacle 2")
   })
 }

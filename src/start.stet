@@ -1,6 +1,35 @@
 // Where the setter begins, so that the pattern lands in the position that was chosen.
 import ./floor { Floor, Job }
 import ./polygon { Spot }
+import ./room { Corner, Millimeters, OffFloor, Room }
+
+// A start as the setter enters it. Its numbers may be of any size.
+pub type Entry = Text
+  where is_pair(it), "has to be two whole numbers of millimeters and a comma, as in 1250,-400"
+
+fn is_pair(text: Str) -> Bool {
+  (x, some(y)) = text.cut(',') else return false
+  is_whole_number(x) and is_whole_number(y)
+}
+
+fn is_whole_number(word: Str) -> Bool {
+  digits = word.strip_prefix("-") else word.trim_prefix("+")
+  not digits.is_empty() and digits.bytes.all(byte => byte.is_digit())
+}
+
+// Fails unless the point is strictly on the room's floor.
+pub fn read(entry: Entry, room: Room) -> Corner {
+  (x, some(y)) = entry.cut(',') else panic("an entry has a comma")
+  point = Corner { x: read_millimeters(x), y: read_millimeters(y) }
+  room.check_on_floor(point)
+  point
+}
+
+// A number that's too large for a corner is beyond any room.
+fn read_millimeters(word: Str) -> Millimeters {
+  number = word.to_int() else fail OffFloor.outside_room
+  Millimeters.of(number) else fail OffFloor.outside_room
+}
 
 // The left end of a tile's edge that's parallel to the x axis. A chalk line along that edge fixes
 // the pattern's direction, and the point on it fixes its position.

@@ -88,3 +88,13 @@ test "the whole room slides the shortest way that puts a level edge at the chose
   ends = left_ends(square.lay(was - vec2(5.0, 5.0)))
   expect slide.length() < 5.0 and ends.all(end => (end - was).length() > slide.length() - 1e-9)
 }
+
+test "an entry has nothing but a comma between its numbers, and nothing around them" {
+  expect is_pair(each("0,0", "-700,-450", "+7,007"))
+  expect not is_pair(each("7, 4", "7 ,4", " 7,4", "7,4 ", "7 4", "-,4", "-+7,4", "1_000,4"))
+}
+
+test "any point on the floor is read as it was entered" (x: i16, y: i16) {
+  room = Room.read("-40000 -40000\n40000 -40000\n40000 40000\n-40000 40000")
+  expect read("{x},{y}", room) == Corner { x, y }
+}
