@@ -32,6 +32,9 @@ None.
 - A tile that's wholly under an obstacle isn't laid or counted.
 - There's no tolerance: a tile that's barely nicked is cut, and a gap that grout would fill is a
   sliver.
+- With `--start`, walls at round distances from A can meet the pattern exactly. A tile that only
+  touches a wall or an obstacle isn't cut, and a piece of exactly the given share isn't a sliver.
+  Only an overlap that's as small as rounding, some 100-billionth of a side, counts as a touch.
 - The sides of a room or an obstacle may not cross, touch or double back. They may go either way
   around, and a corner that's repeated at once, or at the end, counts once.
 - An obstacle is strictly inside the room, and neither touches another nor lies inside one. If it

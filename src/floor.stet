@@ -1,6 +1,7 @@
 // The pattern laid in a room at one position, with its tiles cut to the walls and obstacles.
 //
 // The room is moved and scaled to the pattern, so lengths here are in tile sides.
+import arrays
 import vectors { vec2 }
 import ./exact { Place }
 import ./halves { Edge, Kind }
@@ -83,15 +84,17 @@ pub proof fn arcs_always_continue(floor: Floor, one: Tile, edge: Edge, other: Ti
 spec fn Floor.has(self, tile: Tile) -> Bool { @tiles.any(laid => laid.tile == tile) }
 
 // Whether the pieces that are marked as slivers are just those under the job's share of the tile.
-spec fn Job.has_marked_slivers(self, laid: LaidTile) -> Bool {
+spec fn Job.has_marked_slivers(self, laid: LaidTile, margin: F64) -> Bool {
   :cut(pieces) = laid.fit else return true
-  share = polygon.area(laid.tile.shape()) * F64(@sliver_percent) / 100.0
+  percent = F64(@sliver_percent) - 4.0 * margin * F64(100 - @sliver_percent)
+  share = polygon.area(shrunk(laid.tile, margin)) * percent / 100.0
   every piece in pieces { piece.is_sliver == (piece.region.area() < share) }
 }
 
-spec fn LaidTile.keeps_off(self, obstacles: [Obstacle]) -> Bool {
+spec fn LaidTile.keeps_off(self, obstacles: [Obstacle], margin: F64) -> Bool {
+  shape = shrunk(@tile, margin)
   every obstacle in obstacles {
-    not obstacle.covers(@tile.shape()) and (@fit is :cut(_) or not obstacle.cuts(@tile.shape()))
+    not obstacle.covers(shape) and (@fit is :cut(_) or not obstacle.cuts(shape))
   }
 }
 
@@ -100,7 +103,8 @@ spec fn LaidTile.keeps_off(self, obstacles: [Obstacle]) -> Bool {
 // point.
 spec fn Job.passes_over(self, half: Triangle, level: Int, floor: Floor) -> Bool {
   pattern.is_left_out(half, level, disc => touches_room(disc, floor.outline)) or any tile: Tile {
-    tile.has_half(half) and @fitted(tile, floor.outline, floor.obstacles) is none
+    tile.has_half(half)
+      and @fitted(tile, floor.outline, floor.obstacles, @margin(floor.outline)) is none
   }
 }
 
@@ -111,10 +115,10 @@ pub fn Job.lay(self, position: Position) -> Floor {
     result.tiles.any(laid => laid.tile.has_half(half)) or @passes_over(half, level, result)
   }
 
-  claim every laid in result.tiles { @has_marked_slivers(laid) }
+  claim every laid in result.tiles { @has_marked_slivers(laid, @margin(result.outline)) }
 
   // No tile is laid under an obstacle, and one that an obstacle cuts isn't laid whole.
-  claim every laid in result.tiles { laid.keeps_off(result.obstacles) }
+  claim every laid in result.tiles { laid.keeps_off(result.obstacles, @margin(result.outline)) }
   claim result.obstacles.size == @room.obstacles.size
 
   // The setter isn't told to cut a tile of which nothing is laid.
@@ -126,7 +130,12 @@ pub fn Job.lay(self, position: Position) -> Floor {
   outline = @placed(@room.corners, slid)
   obstacles = @room.obstacles.map(corners => Obstacle(@placed(corners, slid)))
   near = tiles_near(outline)
-  Floor { outline, obstacles, tiles: near.filter_map(tile => @fitted(tile, outline, obstacles)) }
+  margin = @margin(outline)
+  Floor {
+    outline,
+    obstacles,
+    tiles: near.filter_map(tile => @fitted(tile, outline, obstacles, margin)),
+  }
 }
 
 // Across each edge of a laid tile is another that matches it, unless the floor ends there.
@@ -162,7 +171,8 @@ pub proof fn obstacles_leave_other_tiles_alone(
   require job.start == bare.start
   require job.lay(position) returns _, bare.lay(position) returns _
   require every obstacle in job.lay(position).obstacles {
-    not obstacle.cuts(laid.tile.shape()) and not obstacle.covers(laid.tile.shape())
+    shape = shrunk(laid.tile, job.margin(job.lay(position).outline))
+    not obstacle.cuts(shape) and not obstacle.covers(shape)
   }
 
   claim job.lay(position).tiles.any(each => identical(each, laid))
@@ -171,8 +181,8 @@ pub proof fn obstacles_leave_other_tiles_alone(
   spec (floor, bare_floor) = (job.lay(position), bare.lay(position))
   prove identical(floor.outline, bare_floor.outline)
   prove identical(
-    job.fitted(laid.tile, floor.outline, floor.obstacles),
-    bare.fitted(laid.tile, floor.outline, bare_floor.obstacles),
+    job.fitted(laid.tile, floor.outline, floor.obstacles, job.margin(floor.outline)),
+    bare.fitted(laid.tile, floor.outline, bare_floor.obstacles, bare.margin(floor.outline)),
   )
 }
 
@@ -241,11 +251,28 @@ fn Obstacle.covers(self, shape: [Spot; 4]) -> Bool {
 
 fn middle_of(shape: [Spot; 4]) -> Spot { shape[0].mix(shape[2], 0.5) }
 
-// Returns none for a tile that's outside the room, or under an obstacle.
-fn Job.fitted(self, tile: Tile, outline: [Spot], obstacles: [Obstacle]) -> LaidTile? {
-  claim if result is some(laid) { laid.tile == tile and @has_marked_slivers(laid) }
+// A chosen start can put a tile's corner or edge exactly on a wall, where rounding would decide
+// whether it's cut. So tiles are shrunk by this share to be fitted, which is just enough to
+// outweigh the rounding of any spot in the room.
+fn Job.margin(self, outline: [Spot]) -> F64 {
+  claim if @start is none { identical(result, 0.0) }
 
+  if @start is none { 0.0 } else { 1e-13 * (reach_of(outline) + 2.0) }
+}
+
+fn shrunk(tile: Tile, margin: F64) -> [Spot; 4] {
   shape = tile.shape()
+  if margin == 0.0 { return shape }
+
+  middle = middle_of(shape)
+  arrays.map(shape, corner => corner.mix(middle, margin))
+}
+
+// Returns none for a tile that's outside the room, or under an obstacle.
+fn Job.fitted(self, tile: Tile, outline: [Spot], obstacles: [Obstacle], margin: F64) -> LaidTile? {
+  claim if result is some(laid) { laid.tile == tile and @has_marked_slivers(laid, margin) }
+
+  shape = shrunk(tile, margin)
   if obstacles.any(obstacle => obstacle.covers(shape)) { return none }
 
   is_by_obstacle = obstacles.any(obstacle => obstacle.cuts(shape))
@@ -255,7 +282,11 @@ fn Job.fitted(self, tile: Tile, outline: [Spot], obstacles: [Obstacle]) -> LaidT
   }
 
   holes = obstacles.filter(obstacle => obstacle.cuts(shape)).map(obstacle => obstacle.outline)
-  least_area = polygon.area(shape) * F64(@sliver_percent) / 100.0
+
+  // A piece of exactly the given share is no sliver, though shrinking may take more of it than of
+  // the offcut. This allows for twice what it can lose.
+  percent = F64(@sliver_percent) - 4.0 * margin * F64(100 - @sliver_percent)
+  least_area = polygon.area(shape) * percent / 100.0
   pieces = Region { outline, holes }.pieces_inside(shape)
     .map(region => Piece { region, is_sliver: region.area() < least_area, is_by_obstacle })
 

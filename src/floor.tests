@@ -1,4 +1,7 @@
+import math { pi }
+import ./lattice { Point, golden_ratio }
 import ./samples { Sample, Star, with_stars }
+import ./search
 
 type TestSide = Int where 100 <= it <= 3000
 
@@ -227,4 +230,102 @@ test "an obstacle changes just the tiles that it takes some of, and by that much
   }
 
   expect after.is_empty()
+}
+
+// Returns how far a corner is from another, in half sides. Pattern corners can only be a round
+// distance apart along the x axis or level with each other, and there this has no rounding.
+fn half_sides_between(from: Point, to: Point) -> Spot {
+  Point { a, b, c, d } = to.minus(from)
+  vec2(
+    F64(2 * a - c + d) + F64(b + c - d) * golden_ratio,
+    2.0 * (pi / 5.0).sin() * (F64(b) + F64(c + d) * golden_ratio),
+  )
+}
+
+// Whether some of a tile's inside is in a box. If not, a side of one of them lies between them.
+fn reaches_into(corners: [Spot], low: Spot, high: Spot) -> Bool {
+  box = [low, vec2(high.x, low.y), high, vec2(low.x, high.y)]
+  corners.any(spot => spot.x > low.x)
+    and corners.any(spot => spot.x < high.x)
+    and corners.any(spot => spot.y > low.y)
+    and corners.any(spot => spot.y < high.y)
+    and [0, 1, 2, 3].all(i => {
+      box.any(spot => (corners[(i + 1) % 4] - corners[i]).cross(spot - corners[i]) > 1e-9)
+    })
+}
+
+fn Floor.corner_at(self, spot: Spot) -> Point {
+  corners = @tiles.flat_map(laid => laid.tile.corners().map(corner => corner))
+  corners.first_where(corner => (corner.place() - spot).length() < 1e-9) else panic("it's a corner")
+}
+
+type Halves = Int where 1 <= it <= 4
+
+// The island's far side is on the chalk line, and its ends and the walls are round distances away.
+test "a tile that only touches a wall or an obstacle isn't cut, and leaves no piece beyond it" (
+  left: Halves,
+  gap: Halves,
+  x: i16,
+  y: i16,
+) {
+  // A unit is a whole number of half sides, even where the side isn't exact in floating point.
+  (side, unit, halves) = each((200.0, 100, 1.0), (152.4, 381, 5.0))
+  (low, high) = (vec2(F64(-left), -3.0).scale(halves), vec2(9.0, 2.0).scale(halves))
+  (near, far) = (vec2(F64(gap), -2.0).scale(halves), vec2(7.0, 0.0).scale(halves))
+  room = Room(box_of(-left * unit, -3 * unit, 9 * unit, 2 * unit), [
+    box_of(gap * unit, -2 * unit, 7 * unit, 0),
+  ])
+  start = Corner { x: 0, y: 0 }
+  job = Job { room, side, sliver_percent: 20, start }
+  floor = job.lay(position_of(x, y))
+  a = floor.corner_at(job.place(start, floor.outline[0]))
+  for laid in floor.tiles {
+    corners = laid.tile.corners().map(corner => half_sides_between(a, corner))
+    expect reaches_into(corners, low, high) and not corners.all(spot => is_in_box(spot, near, far))
+
+    is_clear =
+      corners.all(spot => is_in_box(spot, low, high)) and not reaches_into(corners, near, far)
+    expect (laid.fit is :whole) == is_clear
+    expect laid.regions().all(region => polygon.breadth(region.outline) > 1e-9)
+  }
+
+  square_millimeters = (5 * (9 + left) - 2 * (7 - gap)) * unit * unit
+  expect (floor.covered_area() * side * side).is_near(F64(square_millimeters), 0.1)
+}
+
+fn box_of(left: Int, bottom: Int, right: Int, top: Int) -> List<Corner> {
+  [(left, bottom), (right, bottom), (right, top), (left, top)].map(((x, y)) => Corner { x, y })
+}
+
+fn is_in_box(spot: Spot, low: Spot, high: Spot) -> Bool {
+  low.x <= spot.x <= high.x and low.y <= spot.y <= high.y
+}
+
+test "exactly half a tile isn't under 50% of it, but it's under 51%" {
+  percent = each(50, 51)
+
+  // At about one position in ten, a wall that's half a side from A runs along a tile's diagonal.
+  start = Corner { x: 100, y: 700 }
+  job = Job { ..Sample.rectangle.job(200.0), sliver_percent: percent, start }
+  var halves = 0
+  for position in search.positions(1, 400) {
+    for laid in job.lay(position).tiles {
+      :cut(pieces) = laid.fit else continue
+      if not pieces[0].region.area().is_near(polygon.area(laid.tile.shape()) / 2.0, 1e-9) {
+        continue
+      }
+
+      halves += 1
+      expect pieces[0].is_sliver == (percent == 51)
+    }
+  }
+
+  expect halves > 20
+}
+
+test "the smallest room that has a start is laid, even in the largest tiles" (seed: Int) {
+  room = Room.read("0 0\n2 0\n2 2\n0 2")
+  job = Job { room, side: 1e9, sliver_percent: 20, start: Corner { x: 1, y: 1 } }
+  floor = job.lay(search.positions(seed, 1)[0])
+  expect floor.tiles.size >= 3 and floor.counts().slivers == floor.tiles.size
 }
