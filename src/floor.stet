@@ -1,10 +1,10 @@
 // The pattern laid in a room at one position, with its tiles cut to the walls and obstacles.
 //
 // The room is moved and scaled to the pattern, so lengths here are in tile sides.
-import arrays
 import vectors { vec2 }
 import ./exact { Place }
 import ./halves { Edge, Kind }
+import ./lattice { Point }
 import ./pattern { Disc }
 import ./penrose { Border, Triangle }
 import ./polygon { Polygon, Region, Spot }
@@ -190,7 +190,22 @@ pub proof fn obstacles_leave_other_tiles_alone(
 fn Job.slid(self, position: Position) -> Position {
   start = @start else return position
   spot = @place(start, position)
-  position + (pattern.nearest_left_end(spot).place() - spot)
+  position + (nearest_left_end(spot).place() - spot)
+}
+
+// Returns the nearest left end of a tile's edge that's parallel to the x axis.
+fn nearest_left_end(spot: Spot) -> Point {
+  var radius = 1.0
+  loop {
+    (up, down) = (vec2(radius, radius), vec2(radius, -radius))
+    near = tiles_near([spot - up, spot + down, spot + up, spot - down])
+    ends = near.flat_map(tile => tile.edges().filter_map(edge => edge.left_end()))
+    nearest = ends.min_by(end => (end.place() - spot).length())
+
+    // Beyond the radius, a tile that wasn't found might have a nearer one.
+    if nearest is some(end) and (end.place() - spot).length() <= radius { return end }
+    radius *= 2.0
+  }
 }
 
 // Returns how far a point is from the room's first corner, in millimeters.
@@ -261,11 +276,13 @@ fn Job.margin(self, outline: [Spot]) -> F64 {
 }
 
 fn shrunk(tile: Tile, margin: F64) -> [Spot; 4] {
-  shape = tile.shape()
-  if margin == 0.0 { return shape }
+  var shape = tile.shape()
+  if margin > 0.0 {
+    middle = middle_of(shape)
+    for edit corner in shape { corner = corner.mix(middle, margin) }
+  }
 
-  middle = middle_of(shape)
-  arrays.map(shape, corner => corner.mix(middle, margin))
+  shape
 }
 
 // Returns none for a tile that's outside the room, or under an obstacle.

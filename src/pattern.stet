@@ -2,7 +2,7 @@
 import math { pi }
 import vectors { Vec2 }
 import ./halves { Edge, Half }
-import ./lattice { Point, golden_ratio, turn }
+import ./lattice { golden_ratio, turn }
 import ./penrose { Triangle }
 import ./tiles { Tile }
 
@@ -168,22 +168,4 @@ pub fn tiles_over(reach: F64, touches: fn(Disc) -> Bool) -> List<Tile> {
 
   // The halves that are left belong to tiles that don't touch the region.
   take joiner.found
-}
-
-// Returns the nearest left end of a tile's edge that's parallel to the x axis.
-pub fn nearest_left_end(spot: Vec2<F64>) -> Point {
-  var radius = 1.0
-  loop {
-    near = tiles_over(
-      spot.length() + radius,
-      disc => (disc.center - spot).length() <= disc.radius + radius,
-    )
-
-    ends = near.flat_map(tile => tile.edges().filter_map(edge => edge.left_end()))
-    nearest = ends.min_by(end => (end.place() - spot).length())
-
-    // Beyond the radius, a tile that wasn't found might have a nearer one.
-    if nearest is some(end) and (end.place() - spot).length() <= radius { return end }
-    radius *= 2.0
-  }
 }

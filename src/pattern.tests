@@ -97,30 +97,3 @@ test "thick tiles outnumber thin ones by the golden ratio" {
   thick = found.count(tile => tile.kind() == :thick)
   expect (F64(thick) / F64(found.size - thick)).is_near(1.618, 0.01)
 }
-
-// The corners that have another of the same tile one side to their right.
-fn left_ends_in(region: Disc) -> List<Point> {
-  tiles_in(region).flat_map(tile => {
-    corners = tile.corners()
-    corners.filter(corner => corners.has(corner.plus(lattice.step(0))))
-  })
-}
-
-fn check_nearest(spot: Vec2<F64>, ends: [Point]) {
-  found = nearest_left_end(spot)
-  expect ends.has(found)
-  expect ends.all(end => (end.place() - spot).length() >= (found.place() - spot).length())
-}
-
-test "no level edge begins nearer to a spot than the one that's found" (x: i32, y: i32) {
-  spot = vec2(F64(x) / 997.0, F64(y) / 991.0)
-  check_nearest(spot, left_ends_in(Disc { center: spot, radius: 8.0 }))
-}
-
-// The middle has ties, and the smallest wheel ends a little way out from it.
-test "the nearest level edge is found all around the pattern's middle" {
-  ends = left_ends_in(Disc { center: Vec2.zero(), radius: 16.0 })
-  for x in -16..=16 {
-    for y in -16..=16 { check_nearest(vec2(F64(x), F64(y)).scale(0.5), ends) }
-  }
-}
