@@ -43,6 +43,7 @@ pub type Floor {
   pub readonly outline: Polygon,
   pub readonly obstacles: List<Obstacle>,
   pub readonly tiles: List<LaidTile>,
+  margin: F64,  // the share that they were shrunk by to be fitted
 }
   claim any level: Int {
     every laid in @tiles { laid.tile.is_in_level(level) }
@@ -103,8 +104,7 @@ spec fn LaidTile.keeps_off(self, obstacles: [Obstacle], margin: F64) -> Bool {
 // point.
 spec fn Job.passes_over(self, half: Triangle, level: Int, floor: Floor) -> Bool {
   pattern.is_left_out(half, level, disc => touches_room(disc, floor.outline)) or any tile: Tile {
-    tile.has_half(half)
-      and @fitted(tile, floor.outline, floor.obstacles, @margin(floor.outline)) is none
+    tile.has_half(half) and @fitted(tile, floor.outline, floor.obstacles, floor.margin) is none
   }
 }
 
@@ -115,10 +115,11 @@ pub fn Job.lay(self, position: Position) -> Floor {
     result.tiles.any(laid => laid.tile.has_half(half)) or @passes_over(half, level, result)
   }
 
-  claim every laid in result.tiles { @has_marked_slivers(laid, @margin(result.outline)) }
+  claim if @start is none { identical(result.margin, 0.0) }
+  claim every laid in result.tiles { @has_marked_slivers(laid, result.margin) }
 
   // No tile is laid under an obstacle, and one that an obstacle cuts isn't laid whole.
-  claim every laid in result.tiles { laid.keeps_off(result.obstacles, @margin(result.outline)) }
+  claim every laid in result.tiles { laid.keeps_off(result.obstacles, result.margin) }
   claim result.obstacles.size == @room.obstacles.size
 
   // The setter isn't told to cut a tile of which nothing is laid.
@@ -135,6 +136,7 @@ pub fn Job.lay(self, position: Position) -> Floor {
     outline,
     obstacles,
     tiles: near.filter_map(tile => @fitted(tile, outline, obstacles, margin)),
+    margin,
   }
 }
 
@@ -154,8 +156,18 @@ pub proof fn leaves_no_gap(job: Job, position: Position, floor: Floor, tile: Til
     if floor.tiles.first_where(each => each.tile.has_half(half)) is some(other) {
       tiles.faces_a_border(tile, border, other.tile, half)
     } else {
-      prove job.passes_over(half, level, floor)
+      has_or_passes_over(job, position, floor, half)
     }
+  }
+}
+
+// This is one case of a claim on `lay`, which is much quicker to prove apart from the borders.
+proof fn has_or_passes_over(job: Job, position: Position, floor: Floor, half: Triangle) {
+  require job.lay(position) returns _, identical(floor, job.lay(position))
+
+  spec level = pattern.levels_to_cover(reach_of(floor.outline))
+  claim if penrose.level(level).has(half) {
+    floor.tiles.any(laid => laid.tile.has_half(half)) or job.passes_over(half, level, floor)
   }
 }
 
@@ -171,7 +183,7 @@ pub proof fn obstacles_leave_other_tiles_alone(
   require job.start == bare.start
   require job.lay(position) returns _, bare.lay(position) returns _
   require every obstacle in job.lay(position).obstacles {
-    shape = shrunk(laid.tile, job.margin(job.lay(position).outline))
+    shape = shrunk(laid.tile, job.lay(position).margin)
     not obstacle.cuts(shape) and not obstacle.covers(shape)
   }
 
@@ -181,13 +193,15 @@ pub proof fn obstacles_leave_other_tiles_alone(
   spec (floor, bare_floor) = (job.lay(position), bare.lay(position))
   prove identical(floor.outline, bare_floor.outline)
   prove identical(
-    job.fitted(laid.tile, floor.outline, floor.obstacles, job.margin(floor.outline)),
-    bare.fitted(laid.tile, floor.outline, bare_floor.obstacles, bare.margin(floor.outline)),
+    job.fitted(laid.tile, floor.outline, floor.obstacles, floor.margin),
+    bare.fitted(laid.tile, floor.outline, bare_floor.obstacles, bare_floor.margin),
   )
 }
 
 // Slides the shortest way that brings the left end of a level edge onto the start, if there is one.
 fn Job.slid(self, position: Position) -> Position {
+  claim if @start is none { identical(result, position) }
+
   start = @start else return position
   spot = @place(start, position)
   position + (nearest_left_end(spot).place() - spot)
@@ -195,6 +209,10 @@ fn Job.slid(self, position: Position) -> Position {
 
 // Returns the nearest left end of a tile's edge that's parallel to the x axis.
 fn nearest_left_end(spot: Spot) -> Point {
+  claim any tile: Tile {
+    tile.has_edge_right_from(result) and any level: Int { tile.is_in_level(level) }
+  }
+
   var radius = 1.0
   loop {
     (up, down) = (vec2(radius, radius), vec2(radius, -radius))
@@ -270,8 +288,6 @@ fn middle_of(shape: [Spot; 4]) -> Spot { shape[0].mix(shape[2], 0.5) }
 // whether it's cut. So tiles are shrunk by this share to be fitted, which is just enough to
 // outweigh the rounding of any spot in the room.
 fn Job.margin(self, outline: [Spot]) -> F64 {
-  claim if @start is none { identical(result, 0.0) }
-
   if @start is none { 0.0 } else { 1e-13 * (reach_of(outline) + 2.0) }
 }
 

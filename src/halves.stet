@@ -94,6 +94,13 @@ pub fn Edge.facing(self) -> Edge { Edge { ..self, is_on_left: not @is_on_left } 
 
 // Returns none unless it's a tile's edge that's parallel to the x axis.
 pub fn Edge.left_end(self) -> Point? {
+  claim if result is some(left) {
+    right = if left == @from { @to } else { @from }
+    (left == @from or left == @to)
+      and right.a == left.a + 1
+      and (right.b, right.c, right.d) == (left.b, left.c, left.d)
+  }
+
   if @to.minus(@from) == step(0) { return @from }
   if @from.minus(@to) == step(0) { @to } else { none }
 }

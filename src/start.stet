@@ -40,6 +40,16 @@ pub data Start {
 
 // Begins at the point that the setter chose, if he did.
 pub fn find(job: Job, floor: Floor) -> Start? {
+  // A chosen start is always given, and is measured from O in the millimeters that were entered.
+  claim if job.start is some(chosen) {
+    o = job.room.corners[0]
+    result is some(start)
+      and identical(start.offset.x, F64(chosen.x - o.x))
+      and identical(start.offset.y, F64(chosen.y - o.y))
+  }
+
+  claim if job.start is none and result is some(start) { floor.region().contains(start.spot) }
+
   point = job.start else return near_middle(job, floor)
   Start { spot: job.place(point, floor.outline[0]), offset: job.offset(point) }
 }
@@ -47,8 +57,6 @@ pub fn find(job: Job, floor: Floor) -> Start? {
 // Begins near the room's middle, so that small errors have the least distance to grow over. Returns
 // none if there's no such point on the floor.
 fn near_middle(job: Job, floor: Floor) -> Start? {
-  claim if result is some(start) { floor.region().contains(start.spot) }
-
   middle = polygon.middle(floor.outline)
   var spots = List<Spot>()
   for laid in floor.tiles {

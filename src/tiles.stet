@@ -65,6 +65,11 @@ pub fn Tile.edges(self) -> [Edge; 4] {
   [@left.gold_leg(), @right.gold_leg(), @right.blue_leg(), @left.blue_leg()]
 }
 
+// Whether one of its edges runs from this corner for one side along the x axis.
+pub spec fn Tile.has_edge_right_from(self, left: Point) -> Bool {
+  @edges().any(edge => edge.left_end() == left)
+}
+
 pub type Color = gold | blue
 
 // An arc around one of a tile's corners, which runs counterclockwise from one edge to the next.
