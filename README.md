@@ -42,6 +42,16 @@ There may be any number, of any shape. Each has to be strictly inside the room a
 others, so draw one that meets a wall into the room's outline. The pattern carries on behind them,
 and the report gains a line, such as `Obstacles: 1`.
 
+The program puts the starting point, A, near the room's middle. To choose it yourself, at round
+measurements or in line with a doorway, give its x and y with `--start`:
+
+    tmp/main examples/kitchen.txt --side 200 --start 2000,800 --out tmp/kitchen.svg
+
+They're whole millimeters in the outline's coordinates, with only a comma between them, and either
+may be negative. The point has to be strictly on the floor: not outside the room, on a wall, or in or
+on an obstacle. Each position then slides, without turning, the shortest way that makes a tile's
+edge run right from that point along the chalk line. The best of those floors is kept.
+
 | Option | Meaning | Default |
 |-|-|-|
 | `-s`, `--side MM` | The tile's side. With grout, measure between the middles of the joints | required |
@@ -49,9 +59,10 @@ and the report gains a line, such as `Obstacles: 1`.
 | `--sliver PERCENT` | A piece with less than this much of its tile's area is a sliver | 20 |
 | `--tries N` | How many positions to compare | 200 |
 | `--seed N` | Chooses those positions | 1 |
+| `--start X,Y` | Where to put A | near the middle |
 
-It exits with 1 if the outline isn't a room or an obstacle is faulty, 2 for a wrong option or an
-outline that can't be read, and 3 if the plan can't be written.
+It exits with 1 if the outline isn't a room or an obstacle is faulty, 2 for a wrong option, a start
+that's off the floor or an outline that can't be read, and 3 if the plan can't be written.
 
 Time and memory grow with the number of tiles: on four cores, 74,000 took 3 seconds, and 1.2 million
 took 45 seconds and 1 GB. Time also grows with the number of corners: a round room of 4,500 tiles
@@ -73,7 +84,9 @@ exact coordinates, before they're cut or drawn.
 - Two corners are the same place just when they have the same whole-number coordinates.
 
 These are about a floor once it's been cut. Finding the pieces, their holes and their areas is
-only tested, and so is finding which tiles an obstacle cuts or covers.
+only tested, and so is finding which tiles an obstacle cuts or covers. With `--start`, all of that is
+worked out on tiles that are shrunk by some 100-billionth, and a sliver's share is lowered to match,
+so that rounding can't cut a tile that only touches a wall.
 - No tile that's found to be under an obstacle is laid, and none that's found to be cut by one is
   laid whole. At the same position, every other tile is laid just as it is without the obstacles.
 - A piece is a sliver just when its area is under the given share of its tile's.
@@ -81,7 +94,15 @@ only tested, and so is finding which tiles an obstacle cuts or covers.
   slivers is that of its pieces, and the slivers that are handed to the drawing are those pieces.
 - No position that was tried lays a floor with fewer slivers than the chosen one, or with as few
   slivers and fewer cut tiles. Of equal floors, the first one wins. Those floors have the obstacles
-  in place.
+  in place, and have slid to any `--start`.
+
+These are about `--start`.
+- The corner that's picked to slide onto the point is the left end of an edge of a Penrose tile, which
+  runs along the x axis. That it's the nearest such end, and that the floor then has that edge at A,
+  is only tested.
+- There's always an A, and its distances from O are those of the point that was read. Putting them
+  into words is only tested.
+- Without the option, no position slides and no tile is shrunk.
 
 ## What's only tested, or checked as it runs
 - That two halves make a rhombus is checked each time that they're joined. So is arithmetic on
@@ -96,8 +117,9 @@ only tested, and so is finding which tiles an obstacle cuts or covers.
   and the chalk line. They check that no mark hides a tile, and that writing stays on the page and
   off other writing. They use a small SVG reader of their own, which estimates letters' widths, and
   not a browser.
-- Reading the outline, refusing a faulty obstacle, that the plan isn't saved over the outline, the
-  options, the printed report, and that a seed gives the same plan again are tested.
+- Reading the outline, refusing a faulty obstacle or a start that's off the floor, that the plan isn't
+  saved over the outline, the options, the printed report, and that a seed gives the same plan again
+  are tested.
 
 ## The code
 From the bottom up, src/ has `lattice` (exact corners), `halves` (subdivision), `tiles` (rhombuses

@@ -38,7 +38,7 @@ pub data Start {
   offset: Spot,  // from the room's first corner, in millimeters
 }
 
-// Begins at the point that the setter chose, if he did.
+// Begins at the point that the setter chose, or else near the room's middle.
 pub fn find(job: Job, floor: Floor) -> Start? {
   // A chosen start is always given, and is measured from O in the millimeters that were entered.
   claim if job.start is some(chosen) {
