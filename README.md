@@ -52,14 +52,11 @@ may be negative. The point has to be strictly on the floor: not outside the room
 on an obstacle. Each position then slides, without turning, the shortest way that makes a tile's
 edge run right from that point along the chalk line. The best of those floors is kept.
 
-| Option | Meaning | Default |
-|-|-|-|
-| `-s`, `--side MM` | The tile's side. With grout, measure between the middles of the joints | required |
-| `-o`, `--out FILE` | Where to save the plan | standard output |
-| `--sliver PERCENT` | A piece with less than this much of its tile's area is a sliver | 20 |
-| `--tries N` | How many positions to compare | 200 |
-| `--seed N` | Chooses those positions | 1 |
-| `--start X,Y` | Where to put A | near the middle |
+| Option | Meaning | Default | |-|-|-| | `-s`, `--side MM` | The tile's side. With grout, measure
+between the middles of the joints | required | | `-o`, `--out FILE` | Where to save the plan |
+standard output | | `--sliver PERCENT` | A piece with less than this much of its tile's area is a
+sliver | 20 | | `--tries N` | How many positions to compare | 200 | | `--seed N` | Chooses those
+positions | 1 | | `--start X,Y` | Where to put A | near the middle |
 
 It exits with 1 if the outline isn't a room or an obstacle is faulty, 2 for a wrong option, a start
 that's off the floor or an outline that can't be read, and 3 if the plan can't be written.
@@ -97,9 +94,9 @@ so that rounding can't cut a tile that only touches a wall.
   in place, and have slid to any `--start`.
 
 These are about `--start`.
-- The corner that's picked to slide onto the point is the left end of an edge of a Penrose tile, which
-  runs along the x axis. That it's the nearest such end, and that the floor then has that edge at A,
-  is only tested.
+- The corner that's picked to slide onto the point is the left end of an edge of a Penrose tile,
+  which runs along the x axis. That it's the nearest such end, and that the floor then has that edge
+  at A, is only tested.
 - There's always an A, and its distances from O are those of the point that was read. Putting them
   into words is only tested.
 - Without the option, no position slides and no tile is shrunk.
@@ -117,9 +114,9 @@ These are about `--start`.
   and the chalk line. They check that no mark hides a tile, and that writing stays on the page and
   off other writing. They use a small SVG reader of their own, which estimates letters' widths, and
   not a browser.
-- Reading the outline, refusing a faulty obstacle or a start that's off the floor, that the plan isn't
-  saved over the outline, the options, the printed report, and that a seed gives the same plan again
-  are tested.
+- Reading the outline, refusing a faulty obstacle or a start that's off the floor, that the plan
+  isn't saved over the outline, the options, the printed report, and that a seed gives the same plan
+  again are tested.
 
 ## The code
 From the bottom up, src/ has `lattice` (exact corners), `halves` (subdivision), `tiles` (rhombuses
