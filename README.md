@@ -52,11 +52,14 @@ may be negative. The point has to be strictly on the floor: not outside the room
 on an obstacle. Each position then slides, without turning, the shortest way that makes a tile's
 edge run right from that point along the chalk line. The best of those floors is kept.
 
-| Option | Meaning | Default | |-|-|-| | `-s`, `--side MM` | The tile's side. With grout, measure
-between the middles of the joints | required | | `-o`, `--out FILE` | Where to save the plan |
-standard output | | `--sliver PERCENT` | A piece with less than this much of its tile's area is a
-sliver | 20 | | `--tries N` | How many positions to compare | 200 | | `--seed N` | Chooses those
-positions | 1 | | `--start X,Y` | Where to put A | near the middle |
+| Option | Meaning | Default |
+|-|-|-|
+| `-s`, `--side MM` | The tile's side. With grout, measure between the middles of the joints | required |
+| `-o`, `--out FILE` | Where to save the plan | standard output |
+| `--sliver PERCENT` | A piece with less than this much of its tile's area is a sliver | 20 |
+| `--tries N` | How many positions to compare | 200 |
+| `--seed N` | Chooses those positions | 1 |
+| `--start X,Y` | Where to put A | near the middle |
 
 It exits with 1 if the outline isn't a room or an obstacle is faulty, 2 for a wrong option, a start
 that's off the floor or an outline that can't be read, and 3 if the plan can't be written.
