@@ -70,39 +70,42 @@ took 2 seconds with 360 of them, and 20 with 5,760. And it grows with the obstac
 tiles took 1 second with 40 of them, and 9 with 2,400.
 
 ## What's proved
-These hold for every room and position, in any run that finishes. They're about the tiles in their
-exact coordinates, before they're cut or drawn.
-- Every tile has four sides of one step, at its kind's angle, and is a tile of the Penrose pattern
-  that subdividing a wheel of ten thin halves makes.
+These hold for every room and position, in any run that finishes.
+
+**The pattern,** in its exact coordinates, before the tiles are cut or drawn:
+- Every tile is the thick or the thin rhombus, with sides of one length, and belongs to the Penrose
+  pattern. That this length comes out as the side you entered is only tested.
 - Tiles meet edge to edge. No two different tiles of a floor overlap, and they touch only at a
   corner of both or along a whole edge of both.
 - Wherever two tiles share an edge, arcs of one color end at the same point on it. The curve between
   an arc's ends is only tested.
-- Across each edge of a laid tile is another laid tile that matches it, unless that place is at the
-  wheel's rim or was judged to be outside the room or under an obstacle. That those judgments are
-  right, and that the rim is beyond the walls, is only tested.
+- No tile is missing. Across each edge of a laid tile is another that matches it, unless that place
+  was found to be outside the room, under an obstacle, or past the end of the subdivided pattern.
+  That those findings are right, and that the pattern reaches past the walls, is only tested.
 - Two corners are the same place just when they have the same whole-number coordinates.
 
-These are about a floor once it's been cut. Finding the pieces, their holes and their areas is
-only tested, and so is finding which tiles an obstacle cuts or covers. With `--start`, all of that is
-worked out on tiles that are shrunk by some 100-billionth, and a sliver's share is lowered to match,
-so that rounding can't cut a tile that only touches a wall.
+**The cut floor.** These rules take the measuring on trust. Placing the walls and obstacles on the
+pattern, finding which tiles they cut or cover, and finding the pieces and their areas are only
+tested.
 - No tile that's found to be under an obstacle is laid, and none that's found to be cut by one is
   laid whole. At the same position, every other tile is laid just as it is without the obstacles.
 - A piece is a sliver just when its area is under the given share of its tile's.
-- The counts of whole and cut, thick and thin are those of the floor's list of tiles. The count of
-  slivers is that of its pieces, and the slivers that are handed to the drawing are those pieces.
+- The counts of whole and cut, thick and thin are those of the floor's tiles. Every sliver is
+  counted, and is handed to the drawing.
 - No position that was tried lays a floor with fewer slivers than the chosen one, or with as few
-  slivers and fewer cut tiles. Of equal floors, the first one wins. Those floors have the obstacles
-  in place, and have slid to any `--start`.
+  slivers and fewer cut tiles. Of equal floors, the first one wins.
 
-These are about `--start`.
-- The corner that's picked to slide onto the point is the left end of an edge of a Penrose tile,
-  which runs along the x axis. That it's the nearest such end, and that the floor then has that edge
-  at A, is only tested.
-- There's always an A, and its distances from O are those of the point that was read. Putting them
-  into words is only tested.
-- Without the option, no position slides and no tile is shrunk.
+**With `--start`,** just two things are proved:
+- There's always an A, and its distances from O are those of the point that was read.
+- The corner that's picked to slide onto A is the left end of a tile's edge along the x axis.
+
+The slide itself is only tested: that it goes the shortest way, that it's made before the positions
+are compared, and that the floor then has that edge at A.
+
+With `--start`, tiles are also measured as if they were some 100-billionth smaller, and a sliver's
+share is lowered to match, so that rounding can't cut a tile that only touches a wall. The rules for
+the cut floor are proved with that allowance. That it's too small to matter is only tested. Without
+the option, the allowance and the slide are both proved to be zero.
 
 ## What's only tested, or checked as it runs
 - That two halves make a rhombus is checked each time that they're joined. So is arithmetic on
