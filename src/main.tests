@@ -1,7 +1,8 @@
 // These tests run the real main on a simulated machine.
-import server/scenarios { CommandResult, read_file, run_command }
+import server/scenarios { CommandResult, read_file, run_command, write_file }
 
 const hall = "0 0\n2000 0\n2000 1500\n0 1500\n"
+const bedroom = "0 0\n3600 0\n3600 2400\n0 2400\n"
 
 const kitchen =
   "0 0\n1000 0\n1400 -500\n2600 -500\n3000 0\n4200 0\n4200 1900\n2500 1900\n2500 3100\n0 3100\n"
@@ -136,6 +137,36 @@ test "the plan doesn't replace an outline that was piped in" with scenarios {
   with_tool(() => {
     _ = run_command("- -s 200 --tries 1 -o hall.txt", input: hall)
     expect read_file("hall.txt") == hall
+  })
+}
+
+const not_a_plan = "--out names a file that isn't a plan, so it wasn't replaced"
+
+test "the plan doesn't replace an outline whose comments a pipe dropped" with scenarios {
+  with_tool(() => {
+    write_file("room.txt", "# measured on site\n" + bedroom)
+    expect run_command("- --side 200 --tries 1 --out room.txt", input: bedroom)
+      == refusal(2, not_a_plan)
+    expect read_file("room.txt") == "# measured on site\n" + bedroom
+  })
+}
+
+test "the plan doesn't replace another room's outline" with scenarios {
+  with_tool(() => {
+    write_file("kitchen.txt", kitchen)
+    expect run_command("hall.txt -s 200 --tries 1 -o kitchen.txt") == refusal(2, not_a_plan)
+    expect read_file("kitchen.txt") == kitchen
+  })
+}
+
+test "the plan doesn't replace an outline that gains a comment during the run" with scenarios {
+  with_tool(() => {
+    run = scenarios.start_command("- -s 200 --tries 1 -o hall.txt")
+    run.type_text(hall)
+    write_file("hall.txt", hall + "# checked on site\n")
+    run.close_input()
+    expect run.wait_for_exit(1m) == 2
+    expect read_file("hall.txt") == hall + "# checked on site\n"
   })
 }
 
