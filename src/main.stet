@@ -31,6 +31,23 @@ Options is cli.Cli {
   start as "--start X,Y"
 }
 
+// A save never replaces an ordinary file, unless it was just seen to be empty or to be a plan.
+claim before io.save_or_print(out, _) {
+  if out is some(path) {
+    is_no_file = last io.stat(path) returned found and found?.kind != :file
+    is_empty = last io.File.size returned 0
+    is_plan = last io.File.read_exact(_, 0, 4) returned some(first) and first == "<svg".bytes
+    is_no_file or (last io.open(path) returned _ and (is_empty or is_plan))
+  }
+}
+
+// The file may change during a long search, so it's only looked at once the plan is drawn.
+claim before io.stat(_) { plan.svg returned _ }
+claim before io.open(_) { plan.svg returned _ }
+
+// Nothing else writes to a file.
+claim never uses files except [files.read, io.save_or_print]
+
 type WouldReplaceOutline {}
 
 fn save_plan(svg: Str, out: Path?, entered: [u8]) {

@@ -1,5 +1,6 @@
 // These tests run the real main on a simulated machine.
-import server/scenarios { CommandResult, read_file, run_command, write_file }
+import file_details
+import server/scenarios { CommandResult, read_file, read_file_bytes, run_command, write_file }
 
 const hall = "0 0\n2000 0\n2000 1500\n0 1500\n"
 const bedroom = "0 0\n3600 0\n3600 2400\n0 2400\n"
@@ -167,6 +168,43 @@ test "the plan doesn't replace an outline that gains a comment during the run" w
     run.close_input()
     expect run.wait_for_exit(1m) == 2
     expect read_file("hall.txt") == hall + "# checked on site\n"
+  })
+}
+
+// Random bytes would seldom look like a plan, or nearly like one.
+table Opening | text: Str {
+  nothing     | ""
+  outline     | hall
+  plan        | "<svg"
+  cut_short   | "<sv"
+  capitals    | "<SVG"
+  indented    | " <svg"
+  other_svg   | "<?xml version=\"1.0\"?><svg"
+}
+
+test "a file is replaced just if it's empty or begins as a plan" (opening: Opening, rest: List<u8>)
+    with scenarios {
+  contents = concat([opening.text, rest])
+  with_tool(() => {
+    printed = run_command("hall.txt -s 600 --tries 1")
+    write_file("out", contents)
+    run = run_command("hall.txt -s 600 --tries 1 -o out")
+    if contents.is_empty() or contents.starts_with("<svg") {
+      expect run == CommandResult { stderr: printed.stderr } and read_file("out") == printed.stdout
+    } else {
+      expect run == refusal(2, not_a_plan) and read_file_bytes("out") == contents
+    }
+  })
+}
+
+test "a file that can't be read is left alone, and exits with 3" with scenarios {
+  contents = each("", "<svg/>", kitchen)
+  with_tool(() => {
+    write_file("out", contents)
+    file_details.chmod("out", 0o200) catch e { panic("it's the test's own file: {e}") }
+    expect run_command("hall.txt -s 600 --tries 1 -o out")
+      == refusal(3, "the plan wasn't written: \"out\": access is denied")
+    expect read_file("out") == contents
   })
 }
 
