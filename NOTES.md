@@ -18,6 +18,7 @@ None.
    chalk line.
 10. Without `--start`, the plan and the report are exactly as they were before there was such an
     option, and take no longer.
+11. Saving a plan never destroys an outline.
 
 ## Other rules that a user would notice
 - A sliver goes by its area, less any holes, and not by its width. A piece counts however small it is.
@@ -44,8 +45,10 @@ None.
   obstacle that isn't a shape clashes with nothing, and is reported in its own turn.
 - Corners are within 1,000 km of 0 0, which is what exact arithmetic allows. A side is from 1 mm to
   1,000 km. The number of tiles has no limit but memory.
-- The plan is never saved over the outline that it was read from, or over an exact copy of it. If
-  another program changes the outline on its way through a pipe, its file isn't recognized.
+- The file at `--out` is judged after the search, just before the save begins. What another program
+  writes there during the save itself isn't seen.
+- `--out /dev/stdout` is a link like any other, so if the shell has sent the output to a file, that
+  file is judged. To add a plan to the end of another file, leave `--out` off.
 - Without `--start`, A is the left end of a tile edge that's parallel to the x axis, on the floor and
   nearest to the average of the room's own corners. If there's no such point, the plan gives none.
 - With `--start`, each position that's tried first slides the shortest way that brings such an end

@@ -61,8 +61,13 @@ edge run right from that point along the chalk line. The best of those floors is
 | `--seed N` | Chooses those positions | 1 |
 | `--start X,Y` | Where to put A | near the middle |
 
-It exits with 1 if the outline isn't a room or an obstacle is faulty, 2 for a wrong option, a start
-that's off the floor or an outline that can't be read, and 3 if the plan can't be written.
+`--out` replaces an existing ordinary file, named directly or by a link, only if it's empty or begins
+with `<svg`, as every plan does. Any other is left untouched, and so is one that can't be read. It's
+judged as it stands just before the save. New files, devices and named pipes are simply written.
+
+It exits with 1 if the outline isn't a room or an obstacle is faulty. It exits with 2 for a wrong
+option, a start that's off the floor, an outline that can't be read or an `--out` that isn't a plan,
+and with 3 if the plan can't be written or the file at `--out` can't be read.
 
 Time and memory grow with the number of tiles: on four cores, 74,000 took 3 seconds, and 1.2 million
 took 45 seconds and 1 GB. Time also grows with the number of corners: a round room of 4,500 tiles
@@ -107,6 +112,10 @@ share is lowered to match, so that rounding can't cut a tile that only touches a
 the cut floor are proved with that allowance. That it's too small to matter is only tested. Without
 the option, the allowance and the slide are both proved to be zero.
 
+**Saving.** The save to `--out` is the only way that the program writes a file. It only begins once
+the plan is drawn and that place was then seen to hold no ordinary file, an empty one, or one that
+begins with `<svg`. That it does save over those, and its exit code when it doesn't, are only tested.
+
 ## What's only tested, or checked as it runs
 - That two halves make a rhombus is checked each time that they're joined. So is arithmetic on
   coordinates, which would stop the program if it overflowed.
@@ -120,9 +129,8 @@ the option, the allowance and the slide are both proved to be zero.
   and the chalk line. They check that no mark hides a tile, and that writing stays on the page and
   off other writing. They use a small SVG reader of their own, which estimates letters' widths, and
   not a browser.
-- Reading the outline, refusing a faulty obstacle or a start that's off the floor, that the plan
-  isn't saved over the outline, the options, the printed report, and that a seed gives the same plan
-  again are tested.
+- Reading the outline, refusing a faulty obstacle or a start that's off the floor, the options, the
+  printed report, and that a seed gives the same plan again are tested.
 
 ## The code
 From the bottom up, src/ has `lattice` (exact corners), `halves` (subdivision), `tiles` (rhombuses

@@ -1,7 +1,8 @@
 // penrose-floor ROOM --side MM
 //
 // Only this module reads or writes anything. It exits with 1 for an outline that isn't a room, with
-// 2 for a wrong option or an outline that can't be read, and with 3 if the plan can't be written.
+// 2 for a wrong option, an outline that can't be read or an --out that isn't a plan, and with 3 if
+// the plan can't be written.
 import cli
 import io
 import ./floor { Job, Percent, Side }
@@ -13,6 +14,7 @@ import ./summary
 
 // Plans a Penrose floor. ROOM has a line for each corner, in order, with its x and y in
 // millimeters. A line with the word "obstacle" begins the corners of an island, a pillar or a pipe.
+// --out replaces a file only if it's empty or begins with <svg, as every plan does.
 data Options {
   room: cli.FileOrDash,
   side: Side,            // the length of a tile's side
@@ -48,18 +50,19 @@ claim before io.open(_) { plan.svg returned _ }
 // Nothing else writes to a file.
 claim never uses files except [files.read, io.save_or_print]
 
-type WouldReplaceOutline {}
+type NotAPlan {}
 
-fn save_plan(svg: Str, out: Path?, entered: [u8]) {
-  if holds(out, entered) { fail WouldReplaceOutline {} }
+fn save_plan(svg: Str, out: Path?) {
+  if out is some(path) and not may_write_to(path) { fail NotAPlan {} }
   io.save_or_print(out, add => add(svg))
 }
 
-// A pipe doesn't say which file it comes from, so the outline's file is known by what's in it.
-fn holds(out: Path?, entered: [u8]) -> Bool {
-  path = out else return false
-  stat = io.stat(path) else return false
-  stat.kind == :file and stat.size == entered.size and io.read(path) == entered
+// A device or a named pipe has nothing to lose, and reading one could block.
+fn may_write_to(path: Path) -> Bool {
+  if io.stat(path)?.kind != :file { return true }
+
+  file = io.open(path)
+  file.size() == 0 or (file.read_exact(0, 4) is some(first) and first == "<svg".bytes)
 }
 
 fn main() -> u8 {
@@ -78,9 +81,10 @@ fn main() -> u8 {
 
   choice = search.choose(job, search.positions(options.seed, options.tries))
   svg = plan.svg(job, choice, options.seed)
-  save_plan(svg, options.out?.path(), entered) catch e {
+  save_plan(svg, options.out?.path()) catch e {
     return match e {
-      WouldReplaceOutline(_) => io.report(2, "penrose-floor: --out is the room's outline")
+      NotAPlan(_) =>
+        io.report(2, "penrose-floor: --out names a file that isn't a plan, so it wasn't replaced")
       io.Error(reason) => io.report(3, "penrose-floor: the plan wasn't written: {reason}")
     }
   }

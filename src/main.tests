@@ -141,6 +141,26 @@ test "the plan doesn't replace an outline that was piped in" with scenarios {
   })
 }
 
+test "the plan is saved as a new file, or over an earlier plan" with scenarios {
+  has_plan = each(false, true)
+  with_tool(() => {
+    if has_plan {
+      write_file("plan.svg", "<svg xmlns=\"http://www.w3.org/2000/svg\"></svg>\n")
+    }
+
+    expect report_of("--side 200 --tries 1", bedroom) == """
+              whole     cut   total
+      Thick     133      52     185
+      Thin       76      38     114
+      All       209      90     299
+      Slivers: 5 (pieces under 20% of a tile)
+      One position was tried, from seed 1.
+      Start at A, 1964 mm right and 1292 mm up from O, the corner at (0, 0).
+
+      """
+  })
+}
+
 const not_a_plan = "--out names a file that isn't a plan, so it wasn't replaced"
 
 test "the plan doesn't replace an outline whose comments a pipe dropped" with scenarios {

@@ -40,23 +40,45 @@ redirected() { "$PROGRAM" - "$@" < kept.txt; }
 open_both_ways() { "$PROGRAM" - "$@" <> kept.txt; }
 piped() { cat kept.txt | "$PROGRAM" - "$@"; }
 piped_by_name() { cat kept.txt | "$PROGRAM" /dev/stdin "$@"; }
+filtered() { sed 's/$/ # checked/' kept.txt | "$PROGRAM" - "$@"; }
 
 # However the outline comes in, and whatever --out calls its file, it's left as it was.
 cp room.txt kept.txt
 ln -s kept.txt soft.txt
 ln kept.txt hard.txt
-for way in named redirected open_both_ways piped piped_by_name; do
+for way in named redirected open_both_ways piped piped_by_name filtered; do
   for name in kept.txt "$PWD/kept.txt" soft.txt hard.txt; do
     expect_exit 2 "$way" --side 600 --out "$name"
-    expect_text err "--out is the room's outline"
+    expect_text err "--out names a file that isn't a plan"
     cmp room.txt kept.txt
   done
 
-  # Any other file may be replaced, even one of the same size.
+  # So is any other file that isn't a plan.
   tr 0 x < room.txt > other.svg
-  expect_exit 0 "$way" --side 600 --out other.svg
-  expect_text other.svg '</svg>'
+  expect_exit 2 "$way" --side 600 --out other.svg
+  tr 0 x < room.txt | cmp - other.svg
 done
+
+# An empty file or a plan is replaced, by its name or through a link, which stays a link.
+ln -s other.svg link.svg
+for name in other.svg link.svg; do
+  for contents in '' '<svg'; do
+    printf '%s' "$contents" > other.svg
+    expect_exit 0 "$PROGRAM" room.txt --side 150 --out "$name"
+    cmp printed.svg other.svg
+  done
+done
+[ -L link.svg ]
+
+# A device or a named pipe is written to without being read.
+expect_exit 0 "$PROGRAM" room.txt --side 150 --out /dev/null
+expect_exit 0 "$PROGRAM" room.txt --side 150 --out /dev/stdout
+cmp printed.svg out
+mkfifo pipe
+timeout 30 cat pipe > piped.svg &
+expect_exit 0 timeout 30 "$PROGRAM" room.txt --side 150 --out pipe
+wait $!
+cmp printed.svg piped.svg
 
 # Whatever is wrong with the place that --out names, it's the plan that can't be written.
 ln -s loop loop
@@ -73,3 +95,4 @@ expect_text err 'no such file or folder'
 expect_exit 0 "$PROGRAM" --help
 expect_text out usage
 expect_text out '--start X,Y'
+expect_text out 'begins with <svg'
