@@ -232,6 +232,25 @@ test "an obstacle changes just the tiles that it takes some of, and by that much
   expect after.is_empty()
 }
 
+// Tiles this small can be far inside the island, or a star.
+type MosaicSide = Int where 12 <= it <= 20
+
+test "every tile that's worked out is on the floor or within ten sides of it" (
+  stars: [Star; 6],
+  side: MosaicSide,
+  x: i16,
+  y: i16,
+) {
+  sample = each(Sample.rectangle, Sample.island)
+  floor = with_stars(sample.job(F64(side)), stars).lay(position_of(x, y))
+  (region, borders) = (floor.region(), floor.region().borders())
+  for tile in tiles_near(floor.outline) {
+    middle = middle_of(tile.shape())
+    expect region.contains(middle)
+      or borders.any(border => polygon.outline_is_within(border, 10.0, middle))
+  }
+}
+
 // Returns how far a corner is from another, in half sides. Pattern corners can only be a round
 // distance apart along the x axis or level with each other, and there this has no rounding.
 fn half_sides_between(from: Point, to: Point) -> Spot {
