@@ -72,7 +72,8 @@ and with 3 if the plan can't be written or the file at `--out` can't be read.
 Time and memory grow with the number of tiles: on four cores, 74,000 took 3 seconds, and 1.2 million
 took 45 seconds and 1 GB. Time also grows with the number of corners: a round room of 4,500 tiles
 took 2 seconds with 360 of them, and 20 with 5,760. And it grows with the obstacles: a hall of 19,000
-tiles took 1 second with 40 of them, and 9 with 2,400.
+tiles took 1 second with 40 of them, and 9 with 2,400. The space under an obstacle costs next to
+nothing: a border of 96,000 tiles around a 50 m pool took 6 seconds and 150 MB.
 
 ## What's proved
 These hold for every room and position, in any run that finishes.
@@ -94,6 +95,8 @@ pattern, finding which tiles they cut or cover, and finding the pieces and their
 tested.
 - No tile that's found to be under an obstacle is laid, and none that's found to be cut by one is
   laid whole. At the same position, every other tile is laid just as it is without the obstacles.
+  Under a large obstacle, that finding is made for whole patches of tiles at once. That it comes out
+  the same as it would tile by tile is only tested.
 - A piece is a sliver just when its area is under the given share of its tile's.
 - The counts of whole and cut, thick and thin are those of the floor's tiles. Every sliver is
   counted, and is handed to the drawing.

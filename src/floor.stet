@@ -99,13 +99,20 @@ spec fn LaidTile.keeps_off(self, obstacles: [Obstacle], margin: F64) -> Bool {
   }
 }
 
+// Whether a tile is in a patch of the pattern that's found to be wholly under an obstacle.
+spec fn is_in_buried_patch(tile: Tile, outline: [Spot], obstacles: [Obstacle]) -> Bool {
+  level = pattern.levels_to_cover(reach_of(outline))
+  pattern.refuses(tile, level, disc => not is_buried(disc, obstacles))
+}
+
 // The only reasons not to lay a tile of the pattern: it lies across the wheel's rim, its bounds
-// don't touch the room, or it has no piece on the floor. Tests check these, since they use floating
-// point.
+// don't touch the floor, or it has no piece on the floor. Tests check these, since they use
+// floating point.
 spec fn Job.passes_over(self, half: Triangle, level: Int, floor: Floor) -> Bool {
-  pattern.is_left_out(half, level, disc => touches_room(disc, floor.outline)) or any tile: Tile {
-    tile.has_half(half) and @fitted(tile, floor.outline, floor.obstacles, floor.margin) is none
-  }
+  pattern.is_left_out(half, level, disc => touches_floor(disc, floor.outline, floor.obstacles))
+    or any tile: Tile {
+      tile.has_half(half) and @fitted(tile, floor.outline, floor.obstacles, floor.margin) is none
+    }
 }
 
 pub fn Job.lay(self, position: Position) -> Floor {
@@ -120,6 +127,10 @@ pub fn Job.lay(self, position: Position) -> Floor {
 
   // No tile is laid under an obstacle, and one that an obstacle cuts isn't laid whole.
   claim every laid in result.tiles { laid.keeps_off(result.obstacles, result.margin) }
+  claim every laid in result.tiles {
+    not is_in_buried_patch(laid.tile, result.outline, result.obstacles)
+  }
+
   claim result.obstacles.size == @room.obstacles.size
 
   // The setter isn't told to cut a tile of which nothing is laid.
@@ -130,7 +141,7 @@ pub fn Job.lay(self, position: Position) -> Floor {
   slid = @slid(position)
   outline = @placed(@room.corners, slid)
   obstacles = @room.obstacles.map(corners => Obstacle(@placed(corners, slid)))
-  near = tiles_near(outline)
+  near = tiles_near(outline, obstacles)
   margin = @margin(outline)
   Floor {
     outline,
@@ -171,7 +182,8 @@ proof fn has_or_passes_over(job: Job, position: Position, floor: Floor, half: Tr
   }
 }
 
-// At the same position, a tile that no obstacle cuts or covers is laid just as in the bare room.
+// At the same position, a tile that no obstacle cuts or covers, by itself or with a patch around
+// it, is laid just as in the bare room.
 pub proof fn obstacles_leave_other_tiles_alone(
   job: Job,
   bare: Job,
@@ -187,15 +199,47 @@ pub proof fn obstacles_leave_other_tiles_alone(
     not obstacle.cuts(shape) and not obstacle.covers(shape)
   }
 
+  require not is_in_buried_patch(laid.tile, job.lay(position).outline, job.lay(position).obstacles)
+
   claim job.lay(position).tiles.any(each => identical(each, laid))
     == bare.lay(position).tiles.any(each => identical(each, laid))
 
   spec (floor, bare_floor) = (job.lay(position), bare.lay(position))
   prove identical(floor.outline, bare_floor.outline)
+  is_near_either_way(laid.tile, floor.outline, floor.obstacles, bare_floor.obstacles)
   prove identical(
     job.fitted(laid.tile, floor.outline, floor.obstacles, floor.margin),
     bare.fitted(laid.tile, floor.outline, bare_floor.obstacles, bare_floor.margin),
   )
+
+  lays_what_fits(job, position, laid)
+  lays_what_fits(bare, position, laid)
+}
+
+proof fn lays_what_fits(job: Job, position: Position, laid: LaidTile) {
+  require job.lay(position) returns _
+
+  spec floor = job.lay(position)
+  claim floor.tiles.any(each => identical(each, laid))
+    == (tiles_near(floor.outline, floor.obstacles).has(laid.tile)
+      and job.fitted(laid.tile, floor.outline, floor.obstacles, floor.margin) is some(found)
+      and identical(found, laid))
+}
+
+proof fn is_near_either_way(
+  tile: Tile,
+  outline: [Spot],
+  obstacles: [Obstacle],
+  no_obstacles: [Obstacle],
+) {
+  require no_obstacles.is_empty(), not is_in_buried_patch(tile, outline, obstacles)
+  require tiles_near(outline, obstacles) returns _, tiles_near(outline, no_obstacles) returns _
+
+  claim tiles_near(outline, obstacles).has(tile) == tiles_near(outline, no_obstacles).has(tile)
+
+  spec level = pattern.levels_to_cover(reach_of(outline))
+  prove pattern.refuses(tile, level, disc => touches_floor(disc, outline, obstacles))
+    == pattern.refuses(tile, level, disc => touches_floor(disc, outline, no_obstacles))
 }
 
 // Slides the shortest way that brings the left end of a level edge onto the start, if there is one.
@@ -216,7 +260,7 @@ fn nearest_left_end(spot: Spot) -> Point {
   var radius = 1.0
   loop {
     (up, down) = (vec2(radius, radius), vec2(radius, -radius))
-    near = tiles_near([spot - up, spot + down, spot + up, spot - down])
+    near = tiles_near([spot - up, spot + down, spot + up, spot - down], [])
     ends = near.flat_map(tile => tile.edges().filter_map(edge => edge.left_end()))
     nearest = ends.min_by(end => (end.place() - spot).length())
 
@@ -241,14 +285,31 @@ fn Job.placed(self, corners: [Corner], position: Position) -> Polygon {
   corners.map(corner => @place(corner, position))
 }
 
-// The obstacles have no say in this, so the pattern carries on behind them.
-fn tiles_near(outline: [Spot]) -> List<Tile> {
-  pattern.tiles_over(reach_of(outline), disc => touches_room(disc, outline))
+spec fn is_near_floor(tile: Tile, outline: [Spot], obstacles: [Obstacle]) -> Bool {
+  level = pattern.levels_to_cover(reach_of(outline))
+  tile.is_in_level(level)
+    and not pattern.refuses(tile, level, disc => touches_floor(disc, outline, obstacles))
+}
+
+// The pattern carries on behind the obstacles, but it isn't worked out there.
+fn tiles_near(outline: [Spot], obstacles: [Obstacle]) -> List<Tile> {
+  claim every tile: Tile { result.has(tile) == is_near_floor(tile, outline, obstacles) }
+
+  pattern.tiles_over(reach_of(outline), disc => touches_floor(disc, outline, obstacles))
 }
 
 fn reach_of(outline: [Spot]) -> F64 {
   farthest = outline.max_by(corner => corner.length()) else panic("a room has corners")
   farthest.length()
+}
+
+fn touches_floor(disc: Disc, outline: [Spot], obstacles: [Obstacle]) -> Bool {
+  touches_room(disc, outline) and not is_buried(disc, obstacles)
+}
+
+// The smallest discs are most of them, and hold so few tiles that it's quicker not to look.
+fn is_buried(disc: Disc, obstacles: [Obstacle]) -> Bool {
+  disc.radius > 5.0 and obstacles.any(obstacle => obstacle.buries(disc))
 }
 
 fn touches_room(disc: Disc, outline: [Spot]) -> Bool {
@@ -282,6 +343,15 @@ fn Obstacle.covers(self, shape: [Spot; 4]) -> Bool {
   @is_near(shape) and polygon.contains(@outline, middle_of(shape)) and not @cuts(shape)
 }
 
+// Whether it takes all of a disc.
+fn Obstacle.buries(self, disc: Disc) -> Bool {
+  Disc { center, radius } = disc
+  @low.x + radius < center.x < @high.x - radius
+    and @low.y + radius < center.y < @high.y - radius
+    and polygon.contains(@outline, center)
+    and not polygon.outline_is_within(@outline, radius, center)
+}
+
 fn middle_of(shape: [Spot; 4]) -> Spot { shape[0].mix(shape[2], 0.5) }
 
 // A chosen start can put a tile's corner or edge exactly on a wall, where rounding would decide
@@ -306,15 +376,19 @@ fn Job.fitted(self, tile: Tile, outline: [Spot], obstacles: [Obstacle], margin: 
   claim if result is some(laid) { laid.tile == tile and @has_marked_slivers(laid, margin) }
 
   shape = shrunk(tile, margin)
-  if obstacles.any(obstacle => obstacle.covers(shape)) { return none }
 
-  is_by_obstacle = obstacles.any(obstacle => obstacle.cuts(shape))
+  // Most tiles are near no obstacle, which takes just one pass to find.
+  first_near = obstacles.find_where(obstacle => obstacle.is_near(shape)) else obstacles.size
+  rest = obstacles[first_near..]
+  if rest.any(obstacle => obstacle.covers(shape)) { return none }
+
+  is_by_obstacle = rest.any(obstacle => obstacle.cuts(shape))
   if not is_by_obstacle and not polygon.outline_crosses(outline, shape) {
     is_inside = polygon.contains(outline, middle_of(shape))
     return if is_inside { LaidTile { tile, fit: :whole } } else { none }
   }
 
-  holes = obstacles.filter(obstacle => obstacle.cuts(shape)).map(obstacle => obstacle.outline)
+  holes = rest.filter(obstacle => obstacle.cuts(shape)).map(obstacle => obstacle.outline)
 
   // A piece of exactly the given share is no sliver, though shrinking may take more of it than of
   // the offcut. This allows for twice what it can lose.

@@ -244,11 +244,24 @@ test "every tile that's worked out is on the floor or within ten sides of it" (
   sample = each(Sample.rectangle, Sample.island)
   floor = with_stars(sample.job(F64(side)), stars).lay(position_of(x, y))
   (region, borders) = (floor.region(), floor.region().borders())
-  for tile in tiles_near(floor.outline) {
+  for tile in tiles_near(floor.outline, floor.obstacles) {
     middle = middle_of(tile.shape())
     expect region.contains(middle)
       or borders.any(border => polygon.outline_is_within(border, 10.0, middle))
   }
+}
+
+// This slow model works out the tiles under the obstacles too, and judges each by itself.
+test "skipping what's under the obstacles changes no tile, nor their order" (
+  stars: [Star; 6],
+  side: MosaicSide,
+  x: i16,
+  y: i16,
+) {
+  job = with_stars(each(Sample.rectangle, Sample.island).job(F64(side)), stars)
+  floor = job.lay(position_of(x, y))
+  expect floor.tiles == tiles_near(floor.outline, [])
+    .filter_map(tile => job.fitted(tile, floor.outline, floor.obstacles, floor.margin))
 }
 
 // Returns how far a corner is from another, in half sides. Pattern corners can only be a round

@@ -86,6 +86,11 @@ spec fn is_refused(half: Triangle, levels: Int, touches: fn(Disc) -> Bool) -> Bo
   }
 }
 
+// Whether either half of a tile is refused.
+pub spec fn refuses(tile: Tile, levels: Int, touches: fn(Disc) -> Bool) -> Bool {
+  any half: Triangle { tile.has_half(half) and is_refused(half, levels, touches) }
+}
+
 // Whether this half's tile lies across the wheel's rim, or has a half that's refused.
 pub spec fn is_left_out(half: Triangle, levels: Int, touches: fn(Disc) -> Bool) -> Bool {
   penrose.rim(levels).has(half.base())
@@ -122,7 +127,14 @@ fn Joiner.add(edit self, half: Half) {
 // within `reach` of the origin, and `touches` has to be true of any disc that touches it.
 pub fn tiles_over(reach: F64, touches: fn(Disc) -> Bool) -> List<Tile> {
   spec level = levels_to_cover(reach)
-  claim every tile in result { tile.is_in_level(level) }
+  claim every tile in result {
+    tile.is_in_level(level) and not refuses(tile, level, touches)
+  }
+
+  claim every tile: Tile {
+    if tile.is_in_level(level) and not refuses(tile, level, touches) { result.has(tile) }
+  }
+
   claim every half in penrose.level(level) {
     result.any(tile => tile.has_half(half)) or is_left_out(half, level, touches)
   }
@@ -133,11 +145,25 @@ pub fn tiles_over(reach: F64, touches: fn(Disc) -> Bool) -> List<Tile> {
     penrose.has_an_ancestor(half, 0, levels)
   }
 
+  spec var touched: [Pending] = []
   while pending.pop() is some(next) {
     invariant every each in pending { each.is_in_wheel(levels) }
 
     invariant every half: Triangle {
       if joiner.has(half) { penrose.level(levels).has(half) }
+    }
+
+    // Whatever has got this far comes only from halves that touched.
+    invariant every each in touched { touches(each.bounds()) }
+    invariant every each in touched {
+      each.is_in_wheel(levels) and each.comes_from(touched, levels)
+    }
+
+    invariant every each in pending { each.comes_from(touched, levels) }
+    invariant every half: Triangle {
+      if joiner.has(half) {
+        touched.any(each => each.levels == 0 and each.leads_to(half))
+      }
     }
 
     invariant every half in penrose.level(levels) {
@@ -148,6 +174,7 @@ pub fn tiles_over(reach: F64, touches: fn(Disc) -> Bool) -> List<Tile> {
 
     if not touches(next.bounds()) { continue }
 
+    spec touched = touched + [next]
     if next.levels > 0 {
       proof penrose.has_every_child(levels - next.levels, next.half.triangle())
       next.subdivide(edit pending)
@@ -164,6 +191,28 @@ pub fn tiles_over(reach: F64, touches: fn(Disc) -> Bool) -> List<Tile> {
       prove other.base() == half.base().facing()
       if joiner.has(half) and joiner.has(other) { both_halves_make_a_tile(joiner, half, other) }
     }
+  }
+
+  prove every half: Triangle {
+    every larger: Pending {
+      if joiner.has(half) and larger.is_in_wheel(levels) and larger.leads_to(half) {
+        touched.has(larger)
+      }
+    }
+  } by {
+    if touched.first_where(each => each.levels == 0 and each.leads_to(half)) is some(last) {
+      has_every_ancestor(touched, last, larger, half, levels)
+    }
+  }
+
+  prove every half: Triangle {
+    if joiner.has(half) { not is_refused(half, levels, touches) }
+  }
+
+  prove every tile: Tile {
+    if tile.is_in_level(levels) and not refuses(tile, levels, touches) { joiner.found.has(tile) }
+  } by {
+    finds_the_tile(joiner, tile)
   }
 
   // The halves that are left belong to tiles that don't touch the region.

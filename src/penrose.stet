@@ -124,6 +124,31 @@ pub proof fn has_an_ancestor(triangle: Triangle, first: Int, times: Int) {
   }
 }
 
+pub proof fn has_one_ancestor(
+  triangle: Triangle,
+  first: Int,
+  times: Int,
+  one: Triangle,
+  other: Triangle,
+) {
+  require first >= 0, level(first).has(one), level(first).has(other)
+  require one.leads_to(triangle, times), other.leads_to(triangle, times)
+  decreases times
+
+  claim one == other
+
+  if times <= 0 { return }
+  if one.children().first_where(each => each.leads_to(triangle, times - 1)) is some(child) {
+    if other.children().first_where(each => each.leads_to(triangle, times - 1))
+        is some(other_child) {
+      has_every_child(first, one)
+      has_every_child(first, other)
+      has_one_ancestor(triangle, first + 1, times - 1, child, other_child)
+      has_one_parent(first, one, other, child)
+    }
+  }
+}
+
 // The borders around the outside of a level.
 pub spec fn rim(times: Int) -> [Border] {
   if times <= 0 { return level(0).map(triangle => triangle.base()) }

@@ -30,7 +30,7 @@ pub spec fn Tile.is_in_level(self, level: Int) -> Bool {
   level >= 0 and @left.is_in_level(level) and @right.is_in_level(level)
 }
 
-spec fn Tile.halves(self) -> [Triangle] { [@left.triangle(), @right.triangle()] }
+pub spec fn Tile.halves(self) -> [Triangle] { [@left.triangle(), @right.triangle()] }
 
 // The tiles have no half in common, and at this spot their halves at most meet edge to edge.
 pub spec fn Tile.fits_at(self, other: Tile, spot: Place) -> Bool {

@@ -128,6 +128,9 @@ proof fn children_fit(parent: Triangle, m: Int, other_parent: Triangle, n: Int, 
   spec (one, other) = (parent.children()[m], other_parent.children()[n])
   spec (mix, other_mix) = (one.mix_at(spot.inflated()), other.mix_at(spot.inflated()))
   claim one.fits_at(other, spot.inflated()), mix.total() == whole(1)
+  claim if parent != other_parent and mix.is_inside() and other_mix.is_inside() {
+    one.part(mix).meets(other.part(other_mix))
+  }
 
   mixes_carry_over(parent, m, spot)
   mixes_carry_over(other_parent, n, spot)
@@ -228,4 +231,26 @@ proof fn covers_its_border(triangle: Triangle, border: Border, from: Place, to: 
   exact.turning_keeps_area(triangle.gold, triangle.blue, triangle.gold)
   exact.turning_keeps_area(triangle.blue, triangle.apex, triangle.blue)
   prove whole(1).over_phi().sign() == 1, whole(1).over_phi().over_phi().sign() == 1
+}
+
+// A child of two parents would have to face itself along its own base.
+proof fn has_one_parent(times: Int, one: Triangle, other: Triangle, child: Triangle) {
+  require times >= 0, level(times).has(one), level(times).has(other)
+  require one.children().has(child), other.children().has(child)
+
+  claim one == other
+
+  base = child.base()
+  spot = exact.cut(base.from.deflated(), base.to.deflated())
+  has_no_overlap(times, one, other, spot.deflated())
+  has_no_overlap(times, other, one, spot.deflated())
+  prove spot.deflated().inflated() == spot
+  children_fit(
+    one,
+    one.children().find(child) else 0,
+    other,
+    other.children().find(child) else 0,
+    spot.deflated(),
+  )
+  covers_its_border(child, base, base.from, base.to)
 }

@@ -37,7 +37,7 @@ pub proof fn shared_edges_match(level: Int, one: Tile, edge: Edge, other: Tile, 
   )
 }
 
-proof fn is_fixed_by_a_half(one: Tile, other: Tile) {
+pub proof fn is_fixed_by_a_half(one: Tile, other: Tile) {
   claim one == other or not other.halves().any(half => one.has_half(half))
 
   if one.has_half(other.left.triangle()) {
