@@ -304,8 +304,42 @@ fn report_of(options: Str, outline: Str) -> Text {
 
   (page, lines) = (read_file("plan.svg") else panic("it was saved"), run.stderr.lines())
   expect page.contains(">{lines[lines.size - 1]}<")
-  expect page.contains(">{lines[3].words().list()[3]} tiles in all<")
+  total = lines[3].words().list()[3].to_int() else panic("it's a count")
+  expect page.contains(">{total.with_commas()} tiles in all<")
   run.stderr
+}
+
+test "the directions pass over an end that rounds onto an island's edge" with scenarios {
+  outline = "0 0\n3400 0\n3400 2600\n0 2600\nobstacle\n900 900\n2500 900\n2500 1700\n900 1700\n"
+  with_tool(() => {
+    expect report_of("--side 50", outline) == """
+              whole     cut   total
+      Thick    2133     310    2443
+      Thin     1303     208    1511
+      All      3436     518    3954
+      Slivers: 77 (pieces under 20% of a tile)
+      Obstacles: 1
+      Position 197 is the best of 200 from seed 1. They left 77 to 217 slivers.
+      Start at A, 1730 mm right and 894 mm up from O, the corner at (0, 0).
+
+      """
+  })
+}
+
+test "a distance that rounds to nothing is 0 mm right" with scenarios {
+  outline = "0 0\n1680 1680\n0 3360\n-1680 1680\n"
+  with_tool(() => {
+    expect report_of("--side 100", outline) == """
+              whole     cut   total
+      Thick     385      87     472
+      Thin      237      54     291
+      All       622     141     763
+      Slivers: 34 (pieces under 20% of a tile)
+      Position 9 is the best of 200 from seed 1. They left 34 to 62 slivers.
+      Start at A, 0 mm right and 1679 mm up from O, the corner at (0, 0).
+
+      """
+  })
 }
 
 test "A goes where --start says" with scenarios {
