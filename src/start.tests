@@ -61,6 +61,57 @@ fn left_ends(floor: Floor) -> List<Spot> {
   })
 }
 
+// Reads the directions as the setter would.
+fn follow(directions: Str, o: Corner) -> Entry {
+  [_, _, _, across, _, x_way, _, up, _, y_way, ..] =
+    directions.words().list() else panic("they're a sentence")
+  expect (across, x_way) != ("0", "left") and (up, y_way) != ("0", "down")
+
+  right = (across.to_int() else panic("it's whole")) * if x_way == "left" { -1 } else { 1 }
+  above = (up.to_int() else panic("it's whole")) * if y_way == "down" { -1 } else { 1 }
+  "{o.x + right},{o.y + above}"
+}
+
+fn is_accepted(entry: Entry, room: Room) -> Bool {
+  _ = read(entry, room) catch _ { return false }
+  true
+}
+
+// These rooms are so small that rounding matters at most positions.
+table Tiny | outline: Str {
+  diamond  | "0 0\n9 9\n0 18\n-9 9"
+  arrow    | "-20 -3\n-4 -10\n-9 -3\n-4 4"
+  island   | "7 5\n27 5\n27 21\n7 21\nobstacle\n12 10\n22 10\n22 16\n12 16"
+  slanted  | "0 0\n20 0\n20 20\n0 20\nobstacle\n3 2\n18 7\n9 17"
+  rim      | "0 0\n12 0\n12 12\n0 12\nobstacle\n1 1\n11 1\n11 11\n1 11"
+}
+
+type TinySide = Int where 10 <= it <= 60  // in tenths of a millimeter
+
+test "the directions lead to the nearest end that --start would accept" (
+  side: TinySide,
+  x: i16,
+  y: i16,
+) {
+  room = Room.read(each(Tiny.all).outline)
+  job = Job { room, side: F64(side) / 10.0, sliver_percent: 20 }
+  floor = job.lay(vec2(F64(x) / 7.0 + 0.0123, F64(y) / 7.0 + 0.0457))
+  (o, middle) = (room.corners[0], polygon.middle(floor.outline))
+  usable = left_ends(floor).filter_map(end => {
+    offset = (end - floor.outline[0]).scale(job.side)
+    entry: Entry = "{F64(o.x) + offset.x.round()},{F64(o.y) + offset.y.round()}"
+    if floor.region().contains(end) and is_accepted(entry, room) { (end, entry) } else { none }
+  })
+
+  start = find(job, floor) else {
+    expect usable.is_empty()
+    return
+  }
+
+  expect usable.has((start.spot, follow(start.directions(job), o)))
+  expect usable.all(((end, _)) => (end - middle).length() >= (start.spot - middle).length())
+}
+
 test "the whole room slides the shortest way that puts a level edge at the chosen start" (
   sample: Roomy,
   right: Across,
