@@ -16,9 +16,11 @@ None.
 8. At the same position, an obstacle changes only the tiles that it takes some part of.
 9. With `--start`, A is at the point that I gave, and a tile's edge runs right from it along the
    chalk line.
-10. Without `--start`, the plan and the report are exactly as they were before there was such an
-    option, and take no longer.
+10. A room, its options and a seed keep their tiles, counts and winning position from one version to
+    the next, and take no longer. Without `--start`, the rest of the plan and the report stays the
+    same too, except where a ticket changes it.
 11. Saving a plan never destroys an outline.
+12. The point that the directions give for A is strictly on the floor.
 
 ## Other rules that a user would notice
 - A sliver goes by its area, less any holes, and not by its width. A piece counts however small it is.
@@ -50,10 +52,11 @@ None.
 - `--out /dev/stdout` is a link like any other, so if the shell has sent the output to a file, that
   file is judged. To add a plan to the end of another file, leave `--out` off.
 - Without `--start`, A is the left end of a tile edge that's parallel to the x axis, on the floor and
-  nearest to the average of the room's own corners. If there's no such point, the plan gives none.
+  nearest to the average of the room's own corners. An end is passed over unless its rounded point is
+  strictly on the floor too. If there's no such point, the plan gives none.
 - With `--start`, each position that's tried first slides the shortest way that brings such an end
   onto the point, and it's those floors that are compared. The end may come from off the floor.
-- A point that's level with O is `0 mm up` from it, and one straight above or below is `0 mm right`.
+- A distance from O that is nothing, or rounds to nothing, reads `0 mm right` or `0 mm up`.
 - A `--start` of the wrong form is refused before the outline is read, as any wrong option is. One
   that's off the floor, however far, is only refused once the outline is found to be sound.
 - A wall's length is written outside the room, and an obstacle's lengths inside it. One is left off

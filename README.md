@@ -42,8 +42,10 @@ There may be any number, of any shape. Each has to be strictly inside the room a
 others, so draw one that meets a wall into the room's outline. The pattern carries on behind them,
 and the report gains a line, such as `Obstacles: 1`.
 
-The program puts the starting point, A, near the room's middle. To choose it yourself, at round
-measurements or in line with a doorway, give its x and y with `--start`:
+The program puts the starting point, A, near the room's middle. The directions to it are rounded to
+whole millimeters and the floor isn't, so a floor that's laid from them may be up to half a millimeter
+each way from the one that was counted. `--start` makes them exact. To choose A with it, at round
+measurements or in line with a doorway, give its x and y:
 
     tmp/main examples/kitchen.txt --side 200 --start 2000,800 --out tmp/kitchen.svg
 
@@ -103,7 +105,11 @@ tested.
 - No position that was tried lays a floor with fewer slivers than the chosen one, or with as few
   slivers and fewer cut tiles. Of equal floors, the first one wins.
 
-**With `--start`,** just two things are proved:
+**The starting point.** A's whole-millimeter distances from O lead to a point that passes the exact
+check for being strictly on the floor, whether you chose it or the program did. That check is only
+tested, and so are the words of the directions, and that the program finds the nearest such point.
+
+**With `--start`,** just two more things are proved:
 - There's always an A, and its distances from O are those of the point that was read.
 - The corner that's picked to slide onto A is the left end of a tile's edge along the x axis.
 

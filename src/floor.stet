@@ -271,7 +271,7 @@ fn nearest_left_end(spot: Spot) -> Point {
 }
 
 // Returns how far a point is from the room's first corner, in millimeters.
-pub fn Job.offset(self, point: Corner) -> Spot {
+fn Job.offset(self, point: Corner) -> Spot {
   first = @room.corners[0]
   vec2(F64(point.x - first.x), F64(point.y - first.y))
 }

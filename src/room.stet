@@ -144,6 +144,11 @@ pub fn Room.check_on_floor(self, point: Corner) {
   }
 }
 
+pub fn Room.has_on_floor(self, point: Corner) -> Bool {
+  @check_on_floor(point) catch _ { return false }
+  true
+}
+
 pub fn walls_between(corners: [Corner]) -> List<Wall> {
   List.filled_by(corners.size, i => Wall { from: corners[i], to: corners[(i + 1) % corners.size] })
 }

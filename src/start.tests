@@ -8,10 +8,11 @@ test "measuring from the first corner finds a tile's edge along the x axis" (x: 
   position = vec2(F64(x) / 7.0, F64(y) / 7.0)
   floor = job.lay(position)
   start = find(job, floor) else panic("these rooms are large enough")
-  left = position + start.offset.scale(1.0 / 150.0)
+  offset = (start.spot - position).scale(150.0)
+  expect (vec2(F64(start.right), F64(start.up)) - offset).max_abs_component() <= 0.5
   expect polygon.contains(floor.outline, start.spot)
   expect floor.tiles.any(laid => {
-    [left, left + vec2(1.0, 0.0)].all(
+    [start.spot, start.spot + vec2(1.0, 0.0)].all(
       end => laid.tile.shape().any(corner => (corner - end).length() < 1e-9)
     )
   })
@@ -19,7 +20,7 @@ test "measuring from the first corner finds a tile's edge along the x axis" (x: 
 
 test "the directions say which way to measure" {
   job = Job { room: Room.read("70 80\n0 0\n90 0"), side: 10.0, sliver_percent: 20 }
-  start = Start { spot: vec2(0.0, 0.0), offset: vec2(-12.4, -30.6) }
+  start = Start { spot: vec2(0.0, 0.0), right: -12, up: -31 }
   expect start.directions(job)
     == "Start at A, 12 mm left and 31 mm down from O, the corner at (70, 80)."
 }
