@@ -342,6 +342,21 @@ test "a distance that rounds to nothing is 0 mm right" with scenarios {
   })
 }
 
+test "a plan with no A says so, and how to get one" with scenarios {
+  with_tool(() => {
+    expect report_of("--side 400", "0 0\n700 0\n700 1500\n0 1500\n") == """
+              whole     cut   total
+      Thick       0       7       7
+      Thin        0       6       6
+      All         0      13      13
+      Slivers: 0 (pieces under 20% of a tile)
+      Position 8 is the best of 200 from seed 1. They left 0 to 13 slivers.
+      This plan has no starting point. Choose one with --start X,Y.
+
+      """
+  })
+}
+
 test "A goes where --start says" with scenarios {
   outline = kitchen
   with_tool(() => {
