@@ -8,6 +8,7 @@ import ./polygon { Polygon, Region, Spot }
 import ./room { Corner, Room }
 import ./samples { Across, Sample, Star, Up, with_stars, with_start }
 import ./search
+import ./summary
 
 // The speck is too small on its page to take the scale from.
 type Measurable = Sample where it != :speck
@@ -502,10 +503,33 @@ fn Sheet.level_edges(self) -> List<Spot> {
   })
 }
 
+const no_start: Text = "This plan has no starting point. Choose one with --start X,Y."
+
+// Tiles this large often leave no end on the floor.
+type LargeSide = Int where 300 <= it <= 3000
+
+test "the plan and the report both say where to start, or else how to choose" (
+  sample: Measurable,
+  side: LargeSide,
+  seed: i16,
+) {
+  job = sample.job(F64(side))
+  choice = search.choose(job, search.positions(seed, 2))
+  sheet = sheet_of(job, choice, seed)
+  line = summary.report(job, choice, seed).lines().last() else panic("there's a report")
+  has_a = sheet.named("text", "start").any(text => text.words == "A")
+  expect if has_a { line.starts_with("Start at A, ") } else { line == no_start }
+  expect sheet.named("text", "start").any(text => text.words == line)
+  expect sheet.clashes() == [] and sheet.words_off_the_page() == []
+}
+
 test "A and O are marked where the directions put them" (entry: Entry) {
   sheet = entry.sheet()
   (o, a) = sheet.follow_directions() else {
-    expect sheet.elements.all(element => element.group != "start")
+    expect sheet.elements
+        .filter(element => element.group == "start" and element.name != "g")
+        .map(element => element.words)
+      == [no_start]
     return
   }
 
