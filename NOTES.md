@@ -53,7 +53,7 @@ None.
   file is judged. To add a plan to the end of another file, leave `--out` off.
 - Without `--start`, A is the left end of a tile edge that's parallel to the x axis, on the floor and
   nearest to the average of the room's own corners. An end is passed over unless its rounded point is
-  strictly on the floor too. If there's no such point, the plan gives none.
+  strictly on the floor too.
 - With `--start`, each position that's tried first slides the shortest way that brings such an end
   onto the point, and it's those floors that are compared. The end may come from off the floor.
 - A distance from O that is nothing, or rounds to nothing, reads `0 mm right` or `0 mm up`.

@@ -43,9 +43,13 @@ others, so draw one that meets a wall into the room's outline. The pattern carri
 and the report gains a line, such as `Obstacles: 1`.
 
 The program puts the starting point, A, near the room's middle. The directions to it are rounded to
-whole millimeters and the floor isn't, so a floor that's laid from them may be up to half a millimeter
-each way from the one that was counted. `--start` makes them exact. To choose A with it, at round
-measurements or in line with a doorway, give its x and y:
+whole millimeters and the floor isn't, so a floor that's laid from them may be up to half a
+millimeter each way from the one that was counted. `--start` makes them exact. A small floor may have
+no place for A, and then the report and the plan both read `This plan has no starting point. Choose
+one with --start X,Y.`
+
+To choose A yourself, at round measurements or in line with a doorway, give its x and y with
+`--start`:
 
     tmp/main examples/kitchen.txt --side 200 --start 2000,800 --out tmp/kitchen.svg
 

@@ -54,7 +54,9 @@ pub fn svg(job: Job, choice: Choice, seed: Int) -> Text {
 
 // Shows where to begin: a point to measure to, and a chalk line through it.
 fn setting_out(job: Job, floor: Floor, view: View, edit lengths: List<Label>) -> Html {
-  first = start.find(job, floor) else return ""
+  first = start.find(job, floor)
+    else return "<g id=\"start\"><text x=\"{margin}\" y=\"136\">{start.no_directions}</text></g>"
+
   (a, o) = (view.place(first.spot), view.place(floor.outline[0]))
   y = a.y.to_fixed(2)
 

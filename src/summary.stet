@@ -25,7 +25,7 @@ pub fn report(job: Job, choice: Choice, seed: Int) -> Text {
 
   if not job.room.obstacles.is_empty() { lines.push("Obstacles: {job.room.obstacles.size}") }
   lines.push(search_outcome(choice, seed))
-  if start.find(job, choice.floor) is some(first) { lines.push(first.directions(job)) }
+  lines.push(start.find(job, choice.floor)?.directions(job) else start.no_directions)
 
   lines.join("\n")
 }
