@@ -297,6 +297,14 @@ test "a missing file or a wrong option exits with 2" with scenarios {
   })
 }
 
+test "too many tries are a wrong option" with scenarios {
+  tries = each("1000001", "100000000000", "99999999999999999999")
+  with_tool(() => {
+    expect run_command("- --side 200 --tries {tries}")
+      == refusal(2, "--tries: has to be from 1 to 1,000,000 (see --help)")
+  })
+}
+
 // Saves a plan, and checks that it has the report's directions and number of tiles.
 fn report_of(options: Str, outline: Str) -> Text {
   run = run_command("- {options} --out plan.svg", input: outline)
