@@ -305,6 +305,15 @@ test "too many tries are a wrong option" with scenarios {
   })
 }
 
+// With no outline, a number that's accepted exits with 1 before any search.
+test "just the tries from 1 to 1,000,000 are accepted" (drawn: Int) with scenarios {
+  tries = each(drawn, 0, 1, 1_000_000)
+  with_tool(() => {
+    expect run_command("- --side 200 --tries={tries}").exit_code
+      == if 1 <= tries <= 1_000_000 { 1 } else { 2 }
+  })
+}
+
 // Saves a plan, and checks that it has the report's directions and number of tiles.
 fn report_of(options: Str, outline: Str) -> Text {
   run = run_command("- {options} --out plan.svg", input: outline)

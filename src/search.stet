@@ -14,6 +14,9 @@ const spread = 200.0
 pub fn positions(seed: Int, tries: Tries) -> List<Position> {
   claim result.size == tries
 
+  // They're all in memory at once, and so are their scores.
+  claim result.size <= 1_000_000
+
   List.filled_by(tries, index => {
     var rng = random.stream(seed, index)
     x = rng.float() - 0.5
