@@ -63,7 +63,7 @@ edge run right from that point along the chalk line. The best of those floors is
 | `-s`, `--side MM` | The tile's side. With grout, measure between the middles of the joints | required |
 | `-o`, `--out FILE` | Where to save the plan | standard output |
 | `--sliver PERCENT` | A piece with less than this much of its tile's area is a sliver | 20 |
-| `--tries N` | How many positions to compare | 200 |
+| `--tries N` | How many positions to compare, up to 1,000,000 | 200 |
 | `--seed N` | Chooses those positions | 1 |
 | `--start X,Y` | Where to put A | near the middle |
 

@@ -20,7 +20,7 @@ data Options {
   side: Side,            // the length of a tile's side
   out: cli.File?,        // where to save the SVG plan, which is otherwise printed
   sliver: Percent = 20,  // a piece with less than this much of its tile is a sliver
-  tries: Tries = 200,    // how many positions of the pattern to compare
+  tries: Tries = 200,    // how many positions of the pattern to compare, up to 1,000,000
   seed: Int = 1,         // chooses those positions
   start: start.Entry?,   // where to put A, in whole millimeters in the outline's coordinates
 }
@@ -66,7 +66,18 @@ fn may_write_to(path: Path) -> Bool {
 }
 
 fn main() -> u8 {
-  options = cli.read<Options>("penrose-floor") catch e { return cli.report(e) }
+  options = cli.read<Options>("penrose-floor") catch e {
+    // A number that's too long for an Int never gets as far as the message of `Tries`.
+    is_out_of_range = e.name == "--tries" and e.reason == :invalid
+    return cli.report(
+      if is_out_of_range {
+        cli.invalid("penrose-floor", "--tries: has to be from 1 to 1,000,000")
+      } else {
+        e
+      }
+    )
+  }
+
   entered = io.reader_or_stdin(options.room.path()).read_all() catch e {
     return io.report(2, "penrose-floor: {e}")
   }

@@ -4,7 +4,7 @@ import random
 import vectors { vec2 }
 import ./floor { Floor, Job, Position }
 
-pub type Tries = Int where it >= 1, "has to be at least 1"
+pub type Tries = Int where 1 <= it <= 1_000_000, "has to be from 1 to 1,000,000"
 
 // Positions are spread over a square this many tile sides wide. It's wide enough for the walls to
 // meet different stretches of the pattern, and not just the same tiles moved a little.

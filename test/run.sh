@@ -96,3 +96,4 @@ expect_exit 0 "$PROGRAM" --help
 expect_text out usage
 expect_text out '--start X,Y'
 expect_text out 'begins with <svg'
+expect_text out 'up to 1,000,000'
