@@ -122,8 +122,12 @@ are compared, and that the floor then has that edge at A.
 
 With `--start`, tiles are also measured as if they were some 100-billionth smaller, and a sliver's
 share is lowered to match, so that rounding can't cut a tile that only touches a wall. The rules for
-the cut floor are proved with that allowance. That it's too small to matter is only tested. Without
-the option, the allowance and the slide are both proved to be zero.
+the cut floor are proved with that allowance, and it's proved to be small. It's at most a
+10-billionth for a room that lies within 500 sides of the pattern's middle, in x and in y, and grows
+in proportion for a larger one, as rounding does. It moves no corner of a tile by more than that
+share of a side in x or y, give or take rounding. That a room is put near the pattern's middle, and
+that a tile's corners come out within a side of its own middle, are only tested. Without the option,
+the allowance and the slide are both proved to be zero.
 
 **Saving.** The save to `--out` is the only way that the program writes a file. It only begins once
 the plan is drawn and that place was then seen to hold no ordinary file, an empty one, or one that

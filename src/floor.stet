@@ -1,6 +1,7 @@
 // The pattern laid in a room at one position, with its tiles cut to the walls and obstacles.
 //
 // The room is moved and scaled to the pattern, so lengths here are in tile sides.
+import arrays
 import vectors { vec2 }
 import ./exact { Place }
 import ./halves { Edge, Kind }
@@ -84,6 +85,17 @@ pub proof fn arcs_always_continue(floor: Floor, one: Tile, edge: Edge, other: Ti
 
 spec fn Floor.has(self, tile: Tile) -> Bool { @tiles.any(laid => laid.tile == tile) }
 
+// Whether a margin is too small to do more than outweigh rounding, which grows with the distance
+// from the pattern's middle. The widest room in the smallest tiles reaches 2e9 sides.
+spec fn is_slight(margin: F64, outline: [Spot]) -> Bool {
+  every far: F64 {
+    if 10.0 <= far <= 1e10
+        and outline.all(corner => corner.x.abs() <= far and corner.y.abs() <= far) {
+      0.0 <= margin <= 2e-13 * far
+    }
+  }
+}
+
 // Whether the pieces that are marked as slivers are just those under the job's share of the tile.
 spec fn Job.has_marked_slivers(self, laid: LaidTile, margin: F64) -> Bool {
   :cut(pieces) = laid.fit else return true
@@ -123,6 +135,7 @@ pub fn Job.lay(self, position: Position) -> Floor {
   }
 
   claim if @start is none { identical(result.margin, 0.0) }
+  claim is_slight(result.margin, result.outline)
   claim every laid in result.tiles { @has_marked_slivers(laid, result.margin) }
 
   // No tile is laid under an obstacle, and one that an obstacle cuts isn't laid whole.
@@ -358,17 +371,39 @@ fn middle_of(shape: [Spot; 4]) -> Spot { shape[0].mix(shape[2], 0.5) }
 // whether it's cut. So tiles are shrunk by this share to be fitted, which is just enough to
 // outweigh the rounding of any spot in the room.
 fn Job.margin(self, outline: [Spot]) -> F64 {
+  claim is_slight(result, outline)
+
   if @start is none { 0.0 } else { 1e-13 * (reach_of(outline) + 2.0) }
 }
 
 fn shrunk(tile: Tile, margin: F64) -> [Spot; 4] {
-  var shape = tile.shape()
-  if margin > 0.0 {
-    middle = middle_of(shape)
-    for edit corner in shape { corner = corner.mix(middle, margin) }
+  spec full = tile.shape()
+  claim every i in 0..4 {
+    has_barely_moved(full[i], result[i], middle_of(full), margin)
   }
 
-  shape
+  shape = tile.shape()
+  if not (margin > 0.0) { return shape }
+
+  middle = middle_of(shape)
+  arrays.map(shape, corner => drawn_in(corner, middle, margin))
+}
+
+fn drawn_in(corner: Spot, middle: Spot, margin: F64) -> Spot {
+  claim has_barely_moved(corner, result, middle, margin)
+
+  corner.mix(middle, margin)
+}
+
+// Whether a corner that's within a side of its tile's middle has moved by no more than the margin,
+// give or take rounding.
+spec fn has_barely_moved(from: Spot, to: Spot, middle: Spot, margin: F64) -> Bool {
+  is_close(from.x, to.x, middle.x, margin) and is_close(from.y, to.y, middle.y, margin)
+}
+
+spec fn is_close(from: F64, to: F64, middle: F64, margin: F64) -> Bool {
+  is_in_range = 0.0 <= margin <= 1.0 and from.abs() <= 1e10 and (middle - from).abs() <= 1.0
+  not is_in_range or (to - from).abs() <= margin + 1e-14 * (from.abs() + 1.0)
 }
 
 // Returns none for a tile that's outside the room, or under an obstacle.

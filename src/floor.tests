@@ -355,6 +355,12 @@ test "exactly half a tile isn't under 50% of it, but it's under 51%" {
   expect halves > 20
 }
 
+// The claim on the margin goes by how far the room is from the pattern's middle.
+test "an ordinary room's margin is under a 10-billionth of a side" (seed: Int, side: TestSide) {
+  job = Job { ..Sample.island.job(F64(side)), start: Corner { x: 100, y: 700 } }
+  expect 0.0 < job.lay(search.positions(seed, 1)[0]).margin < 1e-10
+}
+
 test "the smallest room that has a start is laid, even in the largest tiles" (seed: Int) {
   room = Room.read("0 0\n2 0\n2 2\n0 2")
   job = Job { room, side: 1e9, sliver_percent: 20, start: Corner { x: 1, y: 1 } }
