@@ -298,16 +298,8 @@ fn Job.placed(self, corners: [Corner], position: Position) -> Polygon {
   corners.map(corner => @place(corner, position))
 }
 
-spec fn is_near_floor(tile: Tile, outline: [Spot], obstacles: [Obstacle]) -> Bool {
-  level = pattern.levels_to_cover(reach_of(outline))
-  tile.is_in_level(level)
-    and not pattern.refuses(tile, level, disc => touches_floor(disc, outline, obstacles))
-}
-
 // The pattern carries on behind the obstacles, but it isn't worked out there.
 fn tiles_near(outline: [Spot], obstacles: [Obstacle]) -> List<Tile> {
-  claim every tile: Tile { result.has(tile) == is_near_floor(tile, outline, obstacles) }
-
   pattern.tiles_over(reach_of(outline), disc => touches_floor(disc, outline, obstacles))
 }
 
