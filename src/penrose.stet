@@ -141,6 +141,7 @@ pub proof fn has_one_ancestor(
   if one.children().first_where(each => each.leads_to(triangle, times - 1)) is some(child) {
     if other.children().first_where(each => each.leads_to(triangle, times - 1))
         is some(other_child) {
+      // Both children are in the next level, where they have to be one and the same.
       has_every_child(first, one)
       has_every_child(first, other)
       has_one_ancestor(triangle, first + 1, times - 1, child, other_child)

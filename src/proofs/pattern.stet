@@ -54,8 +54,6 @@ proof fn has_every_ancestor(
 
   claim listed.has(larger)
 
-  prove one.is_in_wheel(levels), one.comes_from(listed, levels)
-
   if larger.levels == one.levels {
     is_the_only_ancestor(one, larger, half, levels)
   } else if listed.first_where(each => one.is_child_of(each)) is some(parent) {
