@@ -1,7 +1,6 @@
 // The pattern laid in a room at one position, with its tiles cut to the walls and obstacles.
 //
 // The room is moved and scaled to the pattern, so lengths here are in tile sides.
-import arrays
 import vectors { vec2 }
 import ./exact { Place }
 import ./halves { Edge, Kind }
@@ -378,7 +377,12 @@ fn shrunk(tile: Tile, margin: F64) -> [Spot; 4] {
   if not (margin > 0.0) { return shape }
 
   middle = middle_of(shape)
-  arrays.map(shape, corner => drawn_in(corner, middle, margin))
+  [
+    drawn_in(shape[0], middle, margin),
+    drawn_in(shape[1], middle, margin),
+    drawn_in(shape[2], middle, margin),
+    drawn_in(shape[3], middle, margin),
+  ]
 }
 
 fn drawn_in(corner: Spot, middle: Spot, margin: F64) -> Spot {
