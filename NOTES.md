@@ -23,15 +23,17 @@ None.
 12. The point that the directions give for A is strictly on the floor.
 
 ## Other rules that a user would notice
-- A sliver goes by its area, less any holes, and not by its width. A piece counts however small it is.
+- A sliver goes by its area, less any holes, and not by its width. A piece counts however small it
+  is.
 - "Fewer cuts" means fewer cut tiles, however many strokes of the saw each takes.
 - The pattern is shifted and never turned, so one of its edge directions runs along the x axis.
 - A seed gives the same positions with obstacles as without, and the pattern carries on behind them.
 - If positions tie on both slivers and cuts, the one that was tried first wins.
 - More tries with the same seed begin with the same positions, so they never give a worse floor.
 - Each cut tile is counted as a new tile. Offcuts aren't reused, and nothing is added for breakage.
-- A tile that loses any part is one cut tile, however many walls and obstacles cut it. Each connected
-  part that's left is a piece, and may be a sliver. An obstacle inside a tile makes a hole in it.
+- A tile that loses any part is one cut tile, however many walls and obstacles cut it. Each
+  connected part that's left is a piece, and may be a sliver. An obstacle inside a tile makes a hole
+  in it.
 - A tile that's wholly under an obstacle isn't laid or counted.
 - There's no tolerance: a tile that's barely nicked is cut, and a gap that grout would fill is a
   sliver.
@@ -51,9 +53,9 @@ None.
   writes there during the save itself isn't seen.
 - `--out /dev/stdout` is a link like any other, so if the shell has sent the output to a file, that
   file is judged. To add a plan to the end of another file, leave `--out` off.
-- Without `--start`, A is the left end of a tile edge that's parallel to the x axis, on the floor and
-  nearest to the average of the room's own corners. An end is passed over unless its rounded point is
-  strictly on the floor too.
+- Without `--start`, A is the left end of a tile edge that's parallel to the x axis, on the floor
+  and nearest to the average of the room's own corners. An end is passed over unless its rounded
+  point is strictly on the floor too.
 - With `--start`, each position that's tried first slides the shortest way that brings such an end
   onto the point, and it's those floors that are compared. The end may come from off the floor.
 - A distance from O that is nothing, or rounds to nothing, reads `0 mm right` or `0 mm up`.
@@ -61,9 +63,9 @@ None.
   that's off the floor, however far, is only refused once the outline is found to be sound.
 - A wall's length is written outside the room, and an obstacle's lengths inside it. One is left off
   if it wouldn't fit, or would hide tiles or other writing.
-- An obstacle is gray and edged like a wall, and hides no sliver. Offcuts are outlined inside it, but
-  no tile, arc or chalk line shows there. A narrow one's edge is thinner, to leave some gray.
-- A sliver's ring is around the average of its corners. If an obstacle cuts its tile and that spot is
-  off the piece, the ring is around a spot on the piece.
+- An obstacle is gray and edged like a wall, and hides no sliver. Offcuts are outlined inside it,
+  but no tile, arc or chalk line shows there. A narrow one's edge is thinner, to leave some gray.
+- A sliver's ring is around the average of its corners. If an obstacle cuts its tile and that spot
+  is off the piece, the ring is around a spot on the piece.
 - The report's `Obstacles: N` line, and their entry in the key, are only there if there are any.
 - A, O and the chalk line are see-through, so that they hide no tile however large the floor is.

@@ -1,8 +1,8 @@
 # Floor That Never Repeats
 
-Plans a Penrose floor of thick and thin rhombuses. Give it a room's outline, any obstacles that stand
-in it, and the tile's side. It tries the pattern in many positions, keeps the one with the fewest
-slivers (ties go to fewer cut tiles), and writes an SVG laying plan.
+Plans a Penrose floor of thick and thin rhombuses. Give it a room's outline, any obstacles that
+stand in it, and the tile's side. It tries the pattern in many positions, keeps the one with the
+fewest slivers (ties go to fewer cut tiles), and writes an SVG laying plan.
 
 The plan shows every tile with its two arcs. Cut tiles are paler, with their offcuts outlined beyond
 the wall, slivers are red and ringed, and obstacles are gray. It also has the counts, the lengths of
@@ -44,9 +44,9 @@ and the report gains a line, such as `Obstacles: 1`.
 
 The program puts the starting point, A, near the room's middle. The directions to it are rounded to
 whole millimeters and the floor isn't, so a floor that's laid from them may be up to half a
-millimeter each way from the one that was counted. `--start` makes them exact. A small floor may have
-no place for A, and then the report and the plan both read `This plan has no starting point. Choose
-one with --start X,Y.`
+millimeter each way from the one that was counted. `--start` makes them exact. A small floor may
+have no place for A, and then the report and the plan both read `This plan has no starting point.
+Choose one with --start X,Y.`
 
 To choose A yourself, at round measurements or in line with a doorway, give its x and y with
 `--start`:
@@ -54,8 +54,8 @@ To choose A yourself, at round measurements or in line with a doorway, give its 
     tmp/main examples/kitchen.txt --side 200 --start 2000,800 --out tmp/kitchen.svg
 
 They're whole millimeters in the outline's coordinates, with only a comma between them, and either
-may be negative. The point has to be strictly on the floor: not outside the room, on a wall, or in or
-on an obstacle. Each position then slides, without turning, the shortest way that makes a tile's
+may be negative. The point has to be strictly on the floor: not outside the room, on a wall, or in
+or on an obstacle. Each position then slides, without turning, the shortest way that makes a tile's
 edge run right from that point along the chalk line. The best of those floors is kept.
 
 | Option | Meaning | Default |
@@ -67,9 +67,10 @@ edge run right from that point along the chalk line. The best of those floors is
 | `--seed N` | Chooses those positions | 1 |
 | `--start X,Y` | Where to put A | near the middle |
 
-`--out` replaces an existing ordinary file, named directly or by a link, only if it's empty or begins
-with `<svg`, as every plan does. Any other is left untouched, and so is one that can't be read. It's
-judged as it stands just before the save. New files, devices and named pipes are simply written.
+`--out` replaces an existing ordinary file, named directly or by a link, only if it's empty or
+begins with `<svg`, as every plan does. Any other is left untouched, and so is one that can't be
+read. It's judged as it stands just before the save. New files, devices and named pipes are simply
+written.
 
 It exits with 1 if the outline isn't a room or an obstacle is faulty. It exits with 2 for a wrong
 option, a start that's off the floor, an outline that can't be read or an `--out` that isn't a plan,
@@ -77,9 +78,9 @@ and with 3 if the plan can't be written or the file at `--out` can't be read.
 
 Time and memory grow with the number of tiles: on four cores, 74,000 took 3 seconds, and 1.2 million
 took 45 seconds and 1 GB. Time also grows with the number of corners: a round room of 4,500 tiles
-took 2 seconds with 360 of them, and 20 with 5,760. And it grows with the obstacles: a hall of 19,000
-tiles took 1 second with 40 of them, and 9 with 2,400. The space under an obstacle costs next to
-nothing: a border of 96,000 tiles around a 50 m pool took 6 seconds and 150 MB.
+took 2 seconds with 360 of them, and 20 with 5,760. And it grows with the obstacles: a hall of
+19,000 tiles took 1 second with 40 of them, and 9 with 2,400. The space under an obstacle costs next
+to nothing: a border of 96,000 tiles around a 50 m pool took 6 seconds and 160 MB.
 
 ## What's proved
 These hold for every room and position, in any run that finishes.
@@ -109,9 +110,10 @@ tested.
 - No position that was tried lays a floor with fewer slivers than the chosen one, or with as few
   slivers and fewer cut tiles. Of equal floors, the first one wins.
 
-**The starting point.** A's whole-millimeter distances from O lead to a point that passes the exact
-check for being strictly on the floor, whether you chose it or the program did. That check is only
-tested, and so are the words of the directions, and that the program finds the nearest such point.
+**The starting point.** If the program picks A, its whole-millimeter distances from O lead to a
+point that passes the exact check for being strictly on the floor, and `--start` reads only such a
+point. That check is only tested, and so are the words of the directions, and that the program finds
+the nearest such point.
 
 **With `--start`,** just two more things are proved:
 - There's always an A, and its distances from O are those of the point that was read.
@@ -131,15 +133,16 @@ the allowance and the slide are both proved to be zero.
 
 **Saving.** The save to `--out` is the only way that the program writes a file. It only begins once
 the plan is drawn and that place was then seen to hold no ordinary file, an empty one, or one that
-begins with `<svg`. That it does save over those, and its exit code when it doesn't, are only tested.
+begins with `<svg`. That it does save over those, and its exit code when it doesn't, are only
+tested.
 
 ## What's only tested, or checked as it runs
 - That two halves make a rhombus is checked each time that they're joined. So is arithmetic on
   coordinates, which would stop the program if it overflowed.
 - Everything in floating point is tested: where a corner is in millimeters, which tiles reach the
-  room, and cutting them to the walls and obstacles. So it's tests that show that the room is covered
-  right up to those, and that no piece reaches under an obstacle. They also show that no tile is
-  listed twice.
+  room, and cutting them to the walls and obstacles. So it's tests that show that the room is
+  covered right up to those, and that no piece reaches under an obstacle. They also show that no
+  tile is listed twice.
 - Nothing about the picture is proved. Tests read the finished SVG of several rooms, at generated
   sides and seeds, and measure it against what was entered: the walls, the obstacles and their
   lengths, each tile's size and color, the key, each arc's curve, the slivers and their rings, A, O

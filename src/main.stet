@@ -15,6 +15,8 @@ import ./summary
 // Plans a Penrose floor. ROOM has a line for each corner, in order, with its x and y in
 // millimeters. A line with the word "obstacle" begins the corners of an island, a pillar or a pipe.
 // --out replaces a file only if it's empty or begins with <svg, as every plan does.
+// The directions to A are rounded to whole millimeters and the floor isn't. With --start, they're
+// exact.
 data Options {
   room: cli.FileOrDash,
   side: Side,            // the length of a tile's side
