@@ -8,6 +8,8 @@ const bedroom = "0 0\n3600 0\n3600 2400\n0 2400\n"
 const kitchen =
   "0 0\n1000 0\n1400 -500\n2600 -500\n3000 0\n4200 0\n4200 1900\n2500 1900\n2500 3100\n0 3100\n"
 
+const post = "obstacle\n200 200\n300 200\n300 300\n200 300\n"
+
 fn with_tool(scene: fn()) {
   scenarios.run(main, autostart: false, files: [("hall.txt", hall)], scene)
 }
@@ -16,10 +18,24 @@ fn refusal(exit_code: u8, message: Str) -> CommandResult {
   CommandResult { exit_code, stderr: "penrose-floor: {message}\n" }
 }
 
+// Saves a plan, and checks that it has the report's directions and number of tiles.
+fn report_of(options: Str, outline: Str) -> Text {
+  run = run_command("- {options} --out plan.svg", input: outline)
+  expect run.exit_code == 0 and run.stdout == ""
+
+  (page, lines) = (read_file("plan.svg") else panic("it was saved"), run.stderr.lines())
+  expect page.contains(">{lines[lines.size - 1]}<")
+  total = lines[3].words().list()[3].to_int() else panic("it's a count")
+  expect page.contains(">{total.with_commas()} tiles in all<")
+  run.stderr
+}
+
+// The report and the plan
+
 // A setter may print his plan again when the floor is half laid, so a seed's answer mustn't drift.
 test "it reports the counts of the best position" with scenarios {
   with_tool(() => {
-    expect run_command("hall.txt --side 200 --tries 20").stderr == """
+    expect report_of("--side 200 --tries 20", hall) == """
               whole     cut   total
       Thick      40      30      70
       Thin       26      18      44
@@ -35,7 +51,7 @@ test "it reports the counts of the best position" with scenarios {
 test "the search counts the slivers around an island" with scenarios {
   outline = kitchen + "\nobstacle  # the island\n900 700\n2400 700\n2400 1300\n900 1300\n"
   with_tool(() => {
-    expect run_command("- --side 200", input: outline).stderr == """
+    expect report_of("--side 200", outline) == """
               whole     cut   total
       Thick     157      91     248
       Thin       95      55     150
@@ -52,7 +68,7 @@ test "the search counts the slivers around an island" with scenarios {
 test "a pipe makes a cut tile" with scenarios {
   outline = hall + "obstacle\n362 312\n402 312\n402 352\n362 352\n"
   with_tool(() => {
-    expect run_command("- --side 200 --tries 1", input: outline).stderr == """
+    expect report_of("--side 200 --tries 1", outline) == """
               whole     cut   total
       Thick      40      33      73
       Thin       21      23      44
@@ -69,7 +85,7 @@ test "a pipe makes a cut tile" with scenarios {
 test "a thin obstacle divides tiles" with scenarios {
   outline = hall + "obstacle\n300 712\n1700 712\n1700 700\n300 700\n300 712\n"
   with_tool(() => {
-    expect run_command("- --side 200 --tries 1", input: outline).stderr == """
+    expect report_of("--side 200 --tries 1", outline) == """
               whole     cut   total
       Thick      34      39      73
       Thin       15      29      44
@@ -88,7 +104,7 @@ test "two pillars may cut the same tile" with scenarios {
     + "obstacle\n600 500\n900 500\n900 800\n600 800\n"
     + "obstacle\n960 520\n1260 520\n1260 820\n960 820\n"
   with_tool(() => {
-    expect run_command("- --side 200 --tries 20", input: outline).stderr == """
+    expect report_of("--side 200 --tries 20", outline) == """
               whole     cut   total
       Thick      33      38      71
       Thin       19      25      44
@@ -99,16 +115,6 @@ test "two pillars may cut the same tile" with scenarios {
       Start at A, 1107 mm right and 956 mm up from O, the corner at (0, 0).
 
       """
-  })
-}
-
-test "the plan is printed, or saved with --out" with scenarios {
-  with_tool(() => {
-    printed = run_command("hall.txt -s 200 --tries 3")
-    expect printed.stdout.starts_with("<svg ") and printed.stdout.ends_with("</svg>\n")
-    expect run_command("hall.txt -s 200 --tries 3 -o plan.svg")
-      == CommandResult { stderr: printed.stderr }
-    expect read_file("plan.svg") == printed.stdout
   })
 }
 
@@ -127,127 +133,12 @@ test "the plan and the report are of the same floor, for the options given" with
   })
 }
 
-test "the plan never replaces the outline" with scenarios {
-  with_tool(() => {
-    expect run_command("hall.txt -s 200 -o ./hall.txt").exit_code == 2
-    expect read_file("hall.txt") == hall
-  })
-}
-
-test "the plan doesn't replace an outline that was piped in" with scenarios {
-  with_tool(() => {
-    _ = run_command("- -s 200 --tries 1 -o hall.txt", input: hall)
-    expect read_file("hall.txt") == hall
-  })
-}
-
-test "the plan is saved as a new file, or over an earlier plan" with scenarios {
-  has_plan = each(false, true)
-  with_tool(() => {
-    if has_plan {
-      write_file("plan.svg", "<svg xmlns=\"http://www.w3.org/2000/svg\"></svg>\n")
-    }
-
-    expect report_of("--side 200 --tries 1", bedroom) == """
-              whole     cut   total
-      Thick     133      52     185
-      Thin       76      38     114
-      All       209      90     299
-      Slivers: 5 (pieces under 20% of a tile)
-      One position was tried, from seed 1.
-      Start at A, 1964 mm right and 1292 mm up from O, the corner at (0, 0).
-
-      """
-  })
-}
-
-const not_a_plan = "--out names a file that isn't a plan, so it wasn't replaced"
-
-test "the plan doesn't replace an outline whose comments a pipe dropped" with scenarios {
-  with_tool(() => {
-    write_file("room.txt", "# measured on site\n" + bedroom)
-    expect run_command("- --side 200 --tries 1 --out room.txt", input: bedroom)
-      == refusal(2, not_a_plan)
-    expect read_file("room.txt") == "# measured on site\n" + bedroom
-  })
-}
-
-test "the plan doesn't replace another room's outline" with scenarios {
-  with_tool(() => {
-    write_file("kitchen.txt", kitchen)
-    expect run_command("hall.txt -s 200 --tries 1 -o kitchen.txt") == refusal(2, not_a_plan)
-    expect read_file("kitchen.txt") == kitchen
-  })
-}
-
-test "the plan doesn't replace an outline that gains a comment during the run" with scenarios {
-  with_tool(() => {
-    run = scenarios.start_command("- -s 200 --tries 1 -o hall.txt")
-    run.type_text(hall)
-    write_file("hall.txt", hall + "# checked on site\n")
-    run.close_input()
-    expect run.wait_for_exit(1m) == 2
-    expect read_file("hall.txt") == hall + "# checked on site\n"
-  })
-}
-
-// Random bytes would seldom look like a plan, or nearly like one.
-table Opening | text: Str {
-  nothing     | ""
-  outline     | hall
-  plan        | "<svg"
-  cut_short   | "<sv"
-  capitals    | "<SVG"
-  indented    | " <svg"
-  other_svg   | "<?xml version=\"1.0\"?><svg"
-}
-
-test "a file is replaced just if it's empty or begins as a plan" (opening: Opening, rest: List<u8>)
-    with scenarios {
-  contents = concat([opening.text, rest])
-  with_tool(() => {
-    printed = run_command("hall.txt -s 600 --tries 1")
-    write_file("out", contents)
-    run = run_command("hall.txt -s 600 --tries 1 -o out")
-    if contents.is_empty() or contents.starts_with("<svg") {
-      expect run == CommandResult { stderr: printed.stderr } and read_file("out") == printed.stdout
-    } else {
-      expect run == refusal(2, not_a_plan) and read_file_bytes("out") == contents
-    }
-  })
-}
-
-test "a file that can't be read is left alone, and exits with 3" with scenarios {
-  contents = each("", "<svg/>", kitchen)
-  with_tool(() => {
-    write_file("out", contents)
-    file_details.chmod("out", 0o200) catch e { panic("it's the test's own file: {e}") }
-    expect run_command("hall.txt -s 600 --tries 1 -o out")
-      == refusal(3, "the plan wasn't written: \"out\": access is denied")
-    expect read_file("out") == contents
-  })
-}
-
-test "a plan that can't be saved exits with 3" with scenarios {
-  with_tool(() => {
-    expect run_command("hall.txt -s 200 --tries 1 -o nowhere/plan.svg")
-      == refusal(3, "the plan wasn't written: \"nowhere/plan.svg\": no such file or folder")
-  })
-}
+// The outline
 
 test "the outline may come from standard input" with scenarios {
   with_tool(() => {
     expect run_command("- -s 152.4 --tries 3", input: hall)
       == run_command("hall.txt -s 152.4 --tries 3")
-  })
-}
-
-test "the seed and the sliver share are used" with scenarios {
-  with_tool(() => {
-    report = run_command("hall.txt -s 200 --tries 1 --seed 7 --sliver 0").stderr
-    expect report.contains(
-      "Slivers: 0 (pieces under 0% of a tile)\nOne position was tried, from seed 7.\n"
-    )
   })
 }
 
@@ -260,8 +151,6 @@ test "an outline that isn't a room exits with 1" with scenarios {
       == refusal(1, "the wall from (0, 0) to (5, 5) runs into the one from (5, 0) to (0, 5)")
   })
 }
-
-const post = "obstacle\n200 200\n300 200\n300 300\n200 300\n"
 
 test "a faulty obstacle exits with 1, and no plan is written" with scenarios {
   (obstacles, message) = each(
@@ -285,6 +174,17 @@ test "a faulty obstacle exits with 1, and no plan is written" with scenarios {
     expect run_command("- -s 200", input: hall + obstacles) == refusal(1, message)
     expect run_command("- -s 200 -o plan.svg", input: hall + obstacles) == refusal(1, message)
     expect read_file("plan.svg") is none
+  })
+}
+
+// The options
+
+test "the seed and the sliver share are used" with scenarios {
+  with_tool(() => {
+    report = run_command("hall.txt -s 200 --tries 1 --seed 7 --sliver 0").stderr
+    expect report.contains(
+      "Slivers: 0 (pieces under 0% of a tile)\nOne position was tried, from seed 7.\n"
+    )
   })
 }
 
@@ -314,17 +214,7 @@ test "just the tries from 1 to 1,000,000 are accepted" (drawn: Int) with scenari
   })
 }
 
-// Saves a plan, and checks that it has the report's directions and number of tiles.
-fn report_of(options: Str, outline: Str) -> Text {
-  run = run_command("- {options} --out plan.svg", input: outline)
-  expect run.exit_code == 0 and run.stdout == ""
-
-  (page, lines) = (read_file("plan.svg") else panic("it was saved"), run.stderr.lines())
-  expect page.contains(">{lines[lines.size - 1]}<")
-  total = lines[3].words().list()[3].to_int() else panic("it's a count")
-  expect page.contains(">{total.with_commas()} tiles in all<")
-  run.stderr
-}
+// The starting point that the program picks
 
 test "the directions pass over an end that rounds onto an island's edge" with scenarios {
   outline = "0 0\n3400 0\n3400 2600\n0 2600\nobstacle\n900 900\n2500 900\n2500 1700\n900 1700\n"
@@ -373,6 +263,8 @@ test "a plan with no A says so, and how to get one" with scenarios {
       """
   })
 }
+
+// A starting point that's chosen with --start
 
 test "A goes where --start says" with scenarios {
   outline = kitchen
@@ -508,5 +400,125 @@ test "a faulty outline exits with 1, wherever the start is" with scenarios {
   with_tool(() => {
     expect run_command("- -s 200 --start {point}", input: hall + post + post)
       == refusal(1, "obstacle 1 touches or overlaps obstacle 2")
+  })
+}
+
+// Saving
+
+const not_a_plan = "--out names a file that isn't a plan, so it wasn't replaced"
+
+test "the plan is printed, or saved with --out" with scenarios {
+  with_tool(() => {
+    printed = run_command("hall.txt -s 200 --tries 3")
+    expect printed.stdout.starts_with("<svg ") and printed.stdout.ends_with("</svg>\n")
+    expect run_command("hall.txt -s 200 --tries 3 -o plan.svg")
+      == CommandResult { stderr: printed.stderr }
+    expect read_file("plan.svg") == printed.stdout
+  })
+}
+
+test "the plan is saved as a new file, or over an earlier plan" with scenarios {
+  has_plan = each(false, true)
+  with_tool(() => {
+    if has_plan {
+      write_file("plan.svg", "<svg xmlns=\"http://www.w3.org/2000/svg\"></svg>\n")
+    }
+
+    expect report_of("--side 200 --tries 1", bedroom) == """
+              whole     cut   total
+      Thick     133      52     185
+      Thin       76      38     114
+      All       209      90     299
+      Slivers: 5 (pieces under 20% of a tile)
+      One position was tried, from seed 1.
+      Start at A, 1964 mm right and 1292 mm up from O, the corner at (0, 0).
+
+      """
+  })
+}
+
+test "the plan never replaces the outline" with scenarios {
+  with_tool(() => {
+    expect run_command("hall.txt -s 200 -o ./hall.txt").exit_code == 2
+    expect read_file("hall.txt") == hall
+  })
+}
+
+test "the plan doesn't replace an outline that was piped in" with scenarios {
+  with_tool(() => {
+    _ = run_command("- -s 200 --tries 1 -o hall.txt", input: hall)
+    expect read_file("hall.txt") == hall
+  })
+}
+
+test "the plan doesn't replace an outline whose comments a pipe dropped" with scenarios {
+  with_tool(() => {
+    write_file("room.txt", "# measured on site\n" + bedroom)
+    expect run_command("- --side 200 --tries 1 --out room.txt", input: bedroom)
+      == refusal(2, not_a_plan)
+    expect read_file("room.txt") == "# measured on site\n" + bedroom
+  })
+}
+
+test "the plan doesn't replace another room's outline" with scenarios {
+  with_tool(() => {
+    write_file("kitchen.txt", kitchen)
+    expect run_command("hall.txt -s 200 --tries 1 -o kitchen.txt") == refusal(2, not_a_plan)
+    expect read_file("kitchen.txt") == kitchen
+  })
+}
+
+test "the plan doesn't replace an outline that gains a comment during the run" with scenarios {
+  with_tool(() => {
+    run = scenarios.start_command("- -s 200 --tries 1 -o hall.txt")
+    run.type_text(hall)
+    write_file("hall.txt", hall + "# checked on site\n")
+    run.close_input()
+    expect run.wait_for_exit(1m) == 2
+    expect read_file("hall.txt") == hall + "# checked on site\n"
+  })
+}
+
+// Random bytes would seldom look like a plan, or nearly like one.
+table Opening | text: Str {
+  nothing     | ""
+  outline     | hall
+  plan        | "<svg"
+  cut_short   | "<sv"
+  capitals    | "<SVG"
+  indented    | " <svg"
+  other_svg   | "<?xml version=\"1.0\"?><svg"
+}
+
+test "a file is replaced just if it's empty or begins as a plan" (opening: Opening, rest: List<u8>)
+    with scenarios {
+  contents = concat([opening.text, rest])
+  with_tool(() => {
+    printed = run_command("hall.txt -s 600 --tries 1")
+    write_file("out", contents)
+    run = run_command("hall.txt -s 600 --tries 1 -o out")
+    if contents.is_empty() or contents.starts_with("<svg") {
+      expect run == CommandResult { stderr: printed.stderr } and read_file("out") == printed.stdout
+    } else {
+      expect run == refusal(2, not_a_plan) and read_file_bytes("out") == contents
+    }
+  })
+}
+
+test "a file that can't be read is left alone, and exits with 3" with scenarios {
+  contents = each("", "<svg/>", kitchen)
+  with_tool(() => {
+    write_file("out", contents)
+    file_details.chmod("out", 0o200) catch e { panic("it's the test's own file: {e}") }
+    expect run_command("hall.txt -s 600 --tries 1 -o out")
+      == refusal(3, "the plan wasn't written: \"out\": access is denied")
+    expect read_file("out") == contents
+  })
+}
+
+test "a plan that can't be saved exits with 3" with scenarios {
+  with_tool(() => {
+    expect run_command("hall.txt -s 200 --tries 1 -o nowhere/plan.svg")
+      == refusal(3, "the plan wasn't written: \"nowhere/plan.svg\": no such file or folder")
   })
 }
