@@ -1,5 +1,7 @@
 // These tests run the real main on a simulated machine.
+import codec
 import file_details
+import sha256
 import server/scenarios { CommandResult, read_file, read_file_bytes, run_command, write_file }
 
 const hall = "0 0\n2000 0\n2000 1500\n0 1500\n"
@@ -26,8 +28,15 @@ fn report_of(options: Str, outline: Str) -> Text {
   (page, lines) = (read_file("plan.svg") else panic("it was saved"), run.stderr.lines())
   expect page.contains(">{lines[lines.size - 1]}<")
   total = lines[3].words().list()[3].to_int() else panic("it's a count")
-  expect page.contains(">{total.with_commas()} tiles in all<")
+  expect page.contains(">{total.with_commas()} {if total == 1 { "tile" } else { "tiles" }} in all<")
   run.stderr
+}
+
+// The start of the SHA-256 of the plan that `report_of` saved. Any change to the page shows here,
+// so if one is meant, look at the new plan before you put in its digest.
+fn saved_digest() -> Text {
+  page = read_file_bytes("plan.svg") else panic("it was saved")
+  codec.hex(sha256.sha256(page)[..8])
 }
 
 // The report and the plan
@@ -118,6 +127,25 @@ test "two pillars may cut the same tile" with scenarios {
   })
 }
 
+test "small tiles fill the bay of a large U-shaped obstacle" with scenarios {
+  outline = "0 0\n4000 0\n4000 3000\n0 3000\nobstacle\n"
+    + "300 300\n3700 300\n3700 2700\n2700 2700\n2700 1300\n1300 1300\n1300 2700\n300 2700\n"
+  with_tool(() => {
+    expect report_of("--side 20 --tries 3", outline) == """
+              whole     cut   total
+      Thick   10299    1276   11575
+      Thin     6287     835    7122
+      All     16586    2111   18697
+      Slivers: 348 (pieces under 20% of a tile)
+      Obstacles: 1
+      Position 2 is the best of 3 from seed 1. They left 348 to 586 slivers.
+      Start at A, 1986 mm right and 1511 mm up from O, the corner at (0, 0).
+
+      """
+    expect saved_digest() == "a67bbc0a78e4157a"
+  })
+}
+
 // This ties the command to the plans that setter.tests measures.
 test "the plan and the report are of the same floor, for the options given" with scenarios {
   job = Job { room: Room.read(hall), side: 304.8, sliver_percent: 35 }
@@ -142,6 +170,24 @@ test "the outline may come from standard input" with scenarios {
   })
 }
 
+test "an outline may go clockwise, with comments, tabs, CR LF and repeats" with scenarios {
+  outline = "\u{feff}# hall, clockwise\r\n3000 2400\r\n\r\n3000\t0  # door\r\n0 0\r\n0 0\r\n"
+    + "0 1500\r\n1200 1500\r\n1200 2400\r\n3000 2400\r\n"
+  with_tool(() => {
+    expect report_of("-s 152.4 --sliver 35 --tries 12", outline) == """
+              whole     cut   total
+      Thick     172      56     228
+      Thin       96      45     141
+      All       268     101     369
+      Slivers: 25 (pieces under 35% of a tile)
+      Position 6 is the best of 12 from seed 1. They left 25 to 60 slivers.
+      Start at A, 1713 mm left and 1058 mm down from O, the corner at (3000, 2400).
+
+      """
+    expect saved_digest() == "c5b64b440585de8b"
+  })
+}
+
 test "an outline that isn't a room exits with 1" with scenarios {
   with_tool(() => {
     expect run_command("- -s 200", input: "") == refusal(1, "a room needs at least three corners")
@@ -149,6 +195,14 @@ test "an outline that isn't a room exits with 1" with scenarios {
       == refusal(1, "line 2: expected x and y in whole millimeters, as in 3600 2400")
     expect run_command("- -s 200", input: "0 0\n5 5\n5 0\n0 5")
       == refusal(1, "the wall from (0, 0) to (5, 5) runs into the one from (5, 0) to (0, 5)")
+  })
+}
+
+test "a bad line in an obstacle is reported before walls that cross" with scenarios {
+  outline = "0 0\n3600 2400\n3600 0\n0 2400\nobstacle\n900 700\n1.2 0.7\n"
+  with_tool(() => {
+    expect run_command("- --side 200", input: outline)
+      == refusal(1, "line 7: expected x and y in whole millimeters, as in 3600 2400")
   })
 }
 
@@ -185,6 +239,22 @@ test "the seed and the sliver share are used" with scenarios {
     expect report.contains(
       "Slivers: 0 (pieces under 0% of a tile)\nOne position was tried, from seed 7.\n"
     )
+  })
+}
+
+test "with a share of 0%, the fewest cut tiles win" with scenarios {
+  with_tool(() => {
+    expect report_of("--side 300 --sliver 0 --tries 30", bedroom) == """
+              whole     cut   total
+      Thick      54      34      88
+      Thin       33      19      52
+      All        87      53     140
+      Slivers: 0 (pieces under 0% of a tile)
+      Position 2 is the best of 30 from seed 1. They left 0 to 0 slivers.
+      Start at A, 1753 mm right and 1149 mm up from O, the corner at (0, 0).
+
+      """
+    expect saved_digest() == "a99ff302f3e8990f"
   })
 }
 
@@ -264,6 +334,22 @@ test "a plan with no A says so, and how to get one" with scenarios {
   })
 }
 
+test "a room inside one tile has no A" with scenarios {
+  with_tool(() => {
+    expect report_of("--side 900 --tries 5", "0 0\n60 0\n60 40\n0 40\n") == """
+              whole     cut   total
+      Thick       0       1       1
+      Thin        0       0       0
+      All         0       1       1
+      Slivers: 1 (pieces under 20% of a tile)
+      Position 1 is the best of 5 from seed 1. They left 1 to 2 slivers.
+      This plan has no starting point. Choose one with --start X,Y.
+
+      """
+    expect saved_digest() == "975452e0498ccce7"
+  })
+}
+
 // A starting point that's chosen with --start
 
 test "A goes where --start says" with scenarios {
@@ -296,6 +382,24 @@ test "a chosen start may be beside an island" with scenarios {
       Start at A, 1650 mm right and 650 mm up from O, the corner at (0, 0).
 
       """
+  })
+}
+
+test "a chosen start may be in line with an island's side" with scenarios {
+  outline = bedroom + "obstacle\n1200 800\n2400 800\n2400 1400\n1200 1400\n"
+  with_tool(() => {
+    expect report_of("--side 200 --start 1100,800 --tries 25", outline) == """
+              whole     cut   total
+      Thick     109      67     176
+      Thin       66      43     109
+      All       175     110     285
+      Slivers: 9 (pieces under 20% of a tile)
+      Obstacles: 1
+      Position 9 is the best of 25 from seed 1. They left 9 to 36 slivers.
+      Start at A, 1100 mm right and 800 mm up from O, the corner at (0, 0).
+
+      """
+    expect saved_digest() == "2251a0794c43487c"
   })
 }
 
