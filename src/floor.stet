@@ -5,11 +5,12 @@ import vectors { vec2 }
 import ./exact { Place }
 import ./halves { Edge, Kind }
 import ./lattice { Point }
+import ./obstacle { Obstacle, any_covers_patch }
 import ./pattern { Disc }
 import ./penrose { Border, Triangle }
 import ./polygon { Polygon, Region, Spot }
 import ./room { Corner, Room }
-import ./tiles { Tile }
+import ./tiles { Tile, middle_of }
 
 // In millimeters. It's no finer and no longer than an outline's measurements can be.
 pub type Side = F64 where 1.0 <= it <= 1e9, "has to be from 1 to 1,000,000,000 millimeters"
@@ -35,9 +36,6 @@ pub data Piece {
 pub type Fit = whole | cut(List<Piece>)
 
 pub data LaidTile { tile: Tile, fit: Fit }
-
-// Its outline goes clockwise, as a hole's does. It's all in the box from `low` to `high`.
-pub type Obstacle { pub readonly outline: Polygon, low: Spot, high: Spot }
 
 pub type Floor {
   pub readonly outline: Polygon,
@@ -106,14 +104,14 @@ spec fn Job.has_marked_slivers(self, laid: LaidTile, margin: F64) -> Bool {
 spec fn LaidTile.keeps_off(self, obstacles: [Obstacle], margin: F64) -> Bool {
   shape = shrunk(@tile, margin)
   every obstacle in obstacles {
-    not obstacle.covers(shape) and (@fit is :cut(_) or not obstacle.cuts(shape))
+    not obstacle.covers_tile(shape) and (@fit is :cut(_) or not obstacle.cuts_tile(shape))
   }
 }
 
 // Whether a tile is in a patch of the pattern that's found to be wholly under an obstacle.
-spec fn is_in_buried_patch(tile: Tile, outline: [Spot], obstacles: [Obstacle]) -> Bool {
+spec fn is_in_covered_patch(tile: Tile, outline: [Spot], obstacles: [Obstacle]) -> Bool {
   level = pattern.levels_to_cover(reach_of(outline))
-  pattern.refuses(tile, level, disc => not is_buried(disc, obstacles))
+  pattern.refuses(tile, level, disc => not any_covers_patch(obstacles, disc))
 }
 
 // The only reasons not to lay a tile of the pattern: it lies across the wheel's rim, its bounds
@@ -140,7 +138,7 @@ pub fn Job.lay(self, position: Position) -> Floor {
   // No tile is laid under an obstacle, and one that an obstacle cuts isn't laid whole.
   claim every laid in result.tiles { laid.keeps_off(result.obstacles, result.margin) }
   claim every laid in result.tiles {
-    not is_in_buried_patch(laid.tile, result.outline, result.obstacles)
+    not is_in_covered_patch(laid.tile, result.outline, result.obstacles)
   }
 
   claim result.obstacles.size == @room.obstacles.size
@@ -208,10 +206,10 @@ pub proof fn obstacles_leave_other_tiles_alone(
   require job.lay(position) returns _, bare.lay(position) returns _
   require every obstacle in job.lay(position).obstacles {
     shape = shrunk(laid.tile, job.lay(position).margin)
-    not obstacle.cuts(shape) and not obstacle.covers(shape)
+    not obstacle.cuts_tile(shape) and not obstacle.covers_tile(shape)
   }
 
-  require not is_in_buried_patch(laid.tile, job.lay(position).outline, job.lay(position).obstacles)
+  require not is_in_covered_patch(laid.tile, job.lay(position).outline, job.lay(position).obstacles)
 
   claim job.lay(position).tiles.any(each => identical(each, laid))
     == bare.lay(position).tiles.any(each => identical(each, laid))
@@ -244,7 +242,7 @@ proof fn is_near_either_way(
   obstacles: [Obstacle],
   no_obstacles: [Obstacle],
 ) {
-  require no_obstacles.is_empty(), not is_in_buried_patch(tile, outline, obstacles)
+  require no_obstacles.is_empty(), not is_in_covered_patch(tile, outline, obstacles)
   require tiles_near(outline, obstacles) returns _, tiles_near(outline, no_obstacles) returns _
 
   claim tiles_near(outline, obstacles).has(tile) == tiles_near(outline, no_obstacles).has(tile)
@@ -308,55 +306,13 @@ fn reach_of(outline: [Spot]) -> F64 {
 }
 
 fn touches_floor(disc: Disc, outline: [Spot], obstacles: [Obstacle]) -> Bool {
-  touches_room(disc, outline) and not is_buried(disc, obstacles)
-}
-
-// The smallest discs are most of them, and hold so few tiles that it's quicker not to look.
-fn is_buried(disc: Disc, obstacles: [Obstacle]) -> Bool {
-  disc.radius > 5.0 and obstacles.any(obstacle => obstacle.buries(disc))
+  touches_room(disc, outline) and not any_covers_patch(obstacles, disc)
 }
 
 fn touches_room(disc: Disc, outline: [Spot]) -> Bool {
   polygon.contains(outline, disc.center)
     or polygon.outline_is_within(outline, disc.radius, disc.center)
 }
-
-fn Obstacle.new(take outline: Polygon) -> Obstacle {
-  var low = outline[0], high = outline[0]
-  for corner in outline {
-    low = low.min(corner)
-    high = high.max(corner)
-  }
-
-  Obstacle { outline, low, high }
-}
-
-// Quickly rules out most tiles. No part of one is a whole side from its middle.
-fn Obstacle.is_near(self, shape: [Spot; 4]) -> Bool {
-  middle = middle_of(shape)
-  @low.x - 1.0 < middle.x < @high.x + 1.0 and @low.y - 1.0 < middle.y < @high.y + 1.0
-}
-
-// Whether it takes some of a tile, but not all.
-fn Obstacle.cuts(self, shape: [Spot; 4]) -> Bool {
-  @is_near(shape) and polygon.outline_crosses(@outline, shape)
-}
-
-// Whether it takes all of a tile.
-fn Obstacle.covers(self, shape: [Spot; 4]) -> Bool {
-  @is_near(shape) and polygon.contains(@outline, middle_of(shape)) and not @cuts(shape)
-}
-
-// Whether it takes all of a disc.
-fn Obstacle.buries(self, disc: Disc) -> Bool {
-  Disc { center, radius } = disc
-  @low.x + radius < center.x < @high.x - radius
-    and @low.y + radius < center.y < @high.y - radius
-    and polygon.contains(@outline, center)
-    and not polygon.outline_is_within(@outline, radius, center)
-}
-
-fn middle_of(shape: [Spot; 4]) -> Spot { shape[0].mix(shape[2], 0.5) }
 
 // A chosen start can put a tile's corner or edge exactly on a wall, where rounding would decide
 // whether it's cut. So tiles are shrunk by this share to be fitted, which is just enough to
@@ -409,17 +365,17 @@ fn Job.fitted(self, tile: Tile, outline: [Spot], obstacles: [Obstacle], margin: 
   shape = shrunk(tile, margin)
 
   // Most tiles are near no obstacle, which takes just one pass to find.
-  first_near = obstacles.find_where(obstacle => obstacle.is_near(shape)) else obstacles.size
+  first_near = obstacles.find_where(obstacle => obstacle.is_near_tile(shape)) else obstacles.size
   rest = obstacles[first_near..]
-  if rest.any(obstacle => obstacle.covers(shape)) { return none }
+  if rest.any(obstacle => obstacle.covers_tile(shape)) { return none }
 
-  is_by_obstacle = rest.any(obstacle => obstacle.cuts(shape))
+  is_by_obstacle = rest.any(obstacle => obstacle.cuts_tile(shape))
   if not is_by_obstacle and not polygon.outline_crosses(outline, shape) {
     is_inside = polygon.contains(outline, middle_of(shape))
     return if is_inside { LaidTile { tile, fit: :whole } } else { none }
   }
 
-  holes = rest.filter(obstacle => obstacle.cuts(shape)).map(obstacle => obstacle.outline)
+  holes = rest.filter(obstacle => obstacle.cuts_tile(shape)).map(obstacle => obstacle.outline)
 
   // A piece of exactly the given share is no sliver, though shrinking may take more of it than of
   // the offcut. This allows for twice what it can lose.

@@ -54,6 +54,9 @@ pub fn Tile.shape(self) -> [Spot; 4] {
   [corners[0].place(), corners[1].place(), corners[2].place(), corners[3].place()]
 }
 
+// Returns the middle of a tile's shape, which is halfway along a diagonal.
+pub fn middle_of(shape: [Spot; 4]) -> Spot { shape[0].mix(shape[2], 0.5) }
+
 pub spec fn Tile.borders(self) -> [Border] {
   (left, right) = (@left.triangle(), @right.triangle())
   [left.gold_leg(), right.gold_leg(), right.blue_leg(), left.blue_leg()]
