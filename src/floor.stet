@@ -2,6 +2,7 @@
 //
 // The room is moved and scaled to the pattern, so lengths here are in tile sides.
 import vectors { vec2 }
+import ./allowance { allowance_for, is_slight, lowered, shrunk }
 import ./exact { Place }
 import ./halves { Edge, Kind }
 import ./lattice { Point }
@@ -41,7 +42,7 @@ pub type Floor {
   pub readonly outline: Polygon,
   pub readonly obstacles: List<Obstacle>,
   pub readonly tiles: List<LaidTile>,
-  margin: F64,  // the share that they were shrunk by to be fitted
+  allowance: F64,  // the share that they were shrunk by to be fitted
 }
   claim any level: Int {
     every laid in @tiles { laid.tile.is_in_level(level) }
@@ -82,27 +83,16 @@ pub proof fn arcs_always_continue(floor: Floor, one: Tile, edge: Edge, other: Ti
 
 spec fn Floor.has(self, tile: Tile) -> Bool { @tiles.any(laid => laid.tile == tile) }
 
-// Whether a margin is too small to do more than outweigh rounding, which grows with the distance
-// from the pattern's middle. The widest room in the smallest tiles reaches 2e9 sides.
-spec fn is_slight(margin: F64, outline: [Spot]) -> Bool {
-  every far: F64 {
-    if 10.0 <= far <= 1e10
-        and outline.all(corner => corner.x.abs() <= far and corner.y.abs() <= far) {
-      0.0 <= margin <= 2e-13 * far
-    }
-  }
-}
-
 // Whether the pieces that are marked as slivers are just those under the job's share of the tile.
-spec fn Job.has_marked_slivers(self, laid: LaidTile, margin: F64) -> Bool {
+spec fn Job.has_marked_slivers(self, laid: LaidTile, allowance: F64) -> Bool {
   :cut(pieces) = laid.fit else return true
-  percent = F64(@sliver_percent) - 4.0 * margin * F64(100 - @sliver_percent)
-  share = polygon.area(shrunk(laid.tile, margin)) * percent / 100.0
+  percent = F64(@sliver_percent) - 4.0 * allowance * F64(100 - @sliver_percent)
+  share = polygon.area(shrunk(laid.tile, allowance)) * percent / 100.0
   every piece in pieces { piece.is_sliver == (piece.region.area() < share) }
 }
 
-spec fn LaidTile.keeps_off(self, obstacles: [Obstacle], margin: F64) -> Bool {
-  shape = shrunk(@tile, margin)
+spec fn LaidTile.keeps_off(self, obstacles: [Obstacle], allowance: F64) -> Bool {
+  shape = shrunk(@tile, allowance)
   every obstacle in obstacles {
     not obstacle.covers_tile(shape) and (@fit is :cut(_) or not obstacle.cuts_tile(shape))
   }
@@ -110,7 +100,7 @@ spec fn LaidTile.keeps_off(self, obstacles: [Obstacle], margin: F64) -> Bool {
 
 // Whether a tile is in a patch of the pattern that's found to be wholly under an obstacle.
 spec fn is_in_covered_patch(tile: Tile, outline: [Spot], obstacles: [Obstacle]) -> Bool {
-  level = pattern.levels_to_cover(reach_of(outline))
+  level = pattern.levels_to_cover(polygon.reach(outline))
   pattern.refuses(tile, level, disc => not any_covers_patch(obstacles, disc))
 }
 
@@ -120,23 +110,23 @@ spec fn is_in_covered_patch(tile: Tile, outline: [Spot], obstacles: [Obstacle]) 
 spec fn Job.passes_over(self, half: Triangle, level: Int, floor: Floor) -> Bool {
   pattern.is_left_out(half, level, disc => touches_floor(disc, floor.outline, floor.obstacles))
     or any tile: Tile {
-      tile.has_half(half) and @fitted(tile, floor.outline, floor.obstacles, floor.margin) is none
+      tile.has_half(half) and @fitted(tile, floor.outline, floor.obstacles, floor.allowance) is none
     }
 }
 
 pub fn Job.lay(self, position: Position) -> Floor {
-  spec level = pattern.levels_to_cover(reach_of(result.outline))
+  spec level = pattern.levels_to_cover(polygon.reach(result.outline))
   claim every laid in result.tiles { laid.tile.is_in_level(level) }
   claim every half in penrose.level(level) {
     result.tiles.any(laid => laid.tile.has_half(half)) or @passes_over(half, level, result)
   }
 
-  claim if @start is none { identical(result.margin, 0.0) }
-  claim is_slight(result.margin, result.outline)
-  claim every laid in result.tiles { @has_marked_slivers(laid, result.margin) }
+  claim if @start is none { identical(result.allowance, 0.0) }
+  claim is_slight(result.allowance, result.outline)
+  claim every laid in result.tiles { @has_marked_slivers(laid, result.allowance) }
 
   // No tile is laid under an obstacle, and one that an obstacle cuts isn't laid whole.
-  claim every laid in result.tiles { laid.keeps_off(result.obstacles, result.margin) }
+  claim every laid in result.tiles { laid.keeps_off(result.obstacles, result.allowance) }
   claim every laid in result.tiles {
     not is_in_covered_patch(laid.tile, result.outline, result.obstacles)
   }
@@ -152,12 +142,12 @@ pub fn Job.lay(self, position: Position) -> Floor {
   outline = @placed(@room.corners, slid)
   obstacles = @room.obstacles.map(corners => Obstacle(@placed(corners, slid)))
   near = tiles_near(outline, obstacles)
-  margin = @margin(outline)
+  allowance = if @start is none { 0.0 } else { allowance_for(outline) }
   Floor {
     outline,
     obstacles,
-    tiles: near.filter_map(tile => @fitted(tile, outline, obstacles, margin)),
-    margin,
+    tiles: near.filter_map(tile => @fitted(tile, outline, obstacles, allowance)),
+    allowance,
   }
 }
 
@@ -166,7 +156,7 @@ pub proof fn leaves_no_gap(job: Job, position: Position, floor: Floor, tile: Til
   require job.lay(position) returns _, identical(floor, job.lay(position))
   require floor.has(tile), tile.borders().has(border)
 
-  spec level = pattern.levels_to_cover(reach_of(floor.outline))
+  spec level = pattern.levels_to_cover(polygon.reach(floor.outline))
   claim floor.tiles.any(other => other.tile.borders().has(border.facing()))
     or penrose.rim(level).has(border)
     or penrose.level(level)
@@ -186,7 +176,7 @@ pub proof fn leaves_no_gap(job: Job, position: Position, floor: Floor, tile: Til
 proof fn has_or_passes_over(job: Job, position: Position, floor: Floor, half: Triangle) {
   require job.lay(position) returns _, identical(floor, job.lay(position))
 
-  spec level = pattern.levels_to_cover(reach_of(floor.outline))
+  spec level = pattern.levels_to_cover(polygon.reach(floor.outline))
   claim if penrose.level(level).has(half) {
     floor.tiles.any(laid => laid.tile.has_half(half)) or job.passes_over(half, level, floor)
   }
@@ -205,7 +195,7 @@ pub proof fn obstacles_leave_other_tiles_alone(
   require job.start == bare.start
   require job.lay(position) returns _, bare.lay(position) returns _
   require every obstacle in job.lay(position).obstacles {
-    shape = shrunk(laid.tile, job.lay(position).margin)
+    shape = shrunk(laid.tile, job.lay(position).allowance)
     not obstacle.cuts_tile(shape) and not obstacle.covers_tile(shape)
   }
 
@@ -218,8 +208,8 @@ pub proof fn obstacles_leave_other_tiles_alone(
   prove identical(floor.outline, bare_floor.outline)
   is_near_either_way(laid.tile, floor.outline, floor.obstacles, bare_floor.obstacles)
   prove identical(
-    job.fitted(laid.tile, floor.outline, floor.obstacles, floor.margin),
-    bare.fitted(laid.tile, floor.outline, bare_floor.obstacles, bare_floor.margin),
+    job.fitted(laid.tile, floor.outline, floor.obstacles, floor.allowance),
+    bare.fitted(laid.tile, floor.outline, bare_floor.obstacles, bare_floor.allowance),
   )
 
   lays_what_fits(job, position, laid)
@@ -232,7 +222,7 @@ proof fn lays_what_fits(job: Job, position: Position, laid: LaidTile) {
   spec floor = job.lay(position)
   claim floor.tiles.any(each => identical(each, laid))
     == (tiles_near(floor.outline, floor.obstacles).has(laid.tile)
-      and job.fitted(laid.tile, floor.outline, floor.obstacles, floor.margin) is some(found)
+      and job.fitted(laid.tile, floor.outline, floor.obstacles, floor.allowance) is some(found)
       and identical(found, laid))
 }
 
@@ -247,7 +237,7 @@ proof fn is_near_either_way(
 
   claim tiles_near(outline, obstacles).has(tile) == tiles_near(outline, no_obstacles).has(tile)
 
-  spec level = pattern.levels_to_cover(reach_of(outline))
+  spec level = pattern.levels_to_cover(polygon.reach(outline))
   prove pattern.refuses(tile, level, disc => touches_floor(disc, outline, obstacles))
     == pattern.refuses(tile, level, disc => touches_floor(disc, outline, no_obstacles))
 }
@@ -297,12 +287,7 @@ fn Job.placed(self, corners: [Corner], position: Position) -> Polygon {
 
 // The pattern carries on behind the obstacles, but it isn't worked out there.
 fn tiles_near(outline: [Spot], obstacles: [Obstacle]) -> List<Tile> {
-  pattern.tiles_over(reach_of(outline), disc => touches_floor(disc, outline, obstacles))
-}
-
-fn reach_of(outline: [Spot]) -> F64 {
-  farthest = outline.max_by(corner => corner.length()) else panic("a room has corners")
-  farthest.length()
+  pattern.tiles_over(polygon.reach(outline), disc => touches_floor(disc, outline, obstacles))
 }
 
 fn touches_floor(disc: Disc, outline: [Spot], obstacles: [Obstacle]) -> Bool {
@@ -314,55 +299,17 @@ fn touches_room(disc: Disc, outline: [Spot]) -> Bool {
     or polygon.outline_is_within(outline, disc.radius, disc.center)
 }
 
-// A chosen start can put a tile's corner or edge exactly on a wall, where rounding would decide
-// whether it's cut. So tiles are shrunk by this share to be fitted, which is just enough to
-// outweigh the rounding of any spot in the room.
-fn Job.margin(self, outline: [Spot]) -> F64 {
-  claim is_slight(result, outline)
-
-  if @start is none { 0.0 } else { 1e-13 * (reach_of(outline) + 2.0) }
-}
-
-fn shrunk(tile: Tile, margin: F64) -> [Spot; 4] {
-  spec full = tile.shape()
-  claim every i in 0..4 {
-    has_barely_moved(full[i], result[i], middle_of(full), margin)
-  }
-
-  shape = tile.shape()
-  if not (margin > 0.0) { return shape }
-
-  middle = middle_of(shape)
-  [
-    drawn_in(shape[0], middle, margin),
-    drawn_in(shape[1], middle, margin),
-    drawn_in(shape[2], middle, margin),
-    drawn_in(shape[3], middle, margin),
-  ]
-}
-
-fn drawn_in(corner: Spot, middle: Spot, margin: F64) -> Spot {
-  claim has_barely_moved(corner, result, middle, margin)
-
-  corner.mix(middle, margin)
-}
-
-// Whether a corner that's within a side of its tile's middle has moved by no more than the margin,
-// give or take rounding.
-spec fn has_barely_moved(from: Spot, to: Spot, middle: Spot, margin: F64) -> Bool {
-  is_close(from.x, to.x, middle.x, margin) and is_close(from.y, to.y, middle.y, margin)
-}
-
-spec fn is_close(from: F64, to: F64, middle: F64, margin: F64) -> Bool {
-  is_in_range = 0.0 <= margin <= 1.0 and from.abs() <= 1e10 and (middle - from).abs() <= 1.0
-  not is_in_range or (to - from).abs() <= margin + 1e-14 * (from.abs() + 1.0)
-}
-
 // Returns none for a tile that's outside the room, or under an obstacle.
-fn Job.fitted(self, tile: Tile, outline: [Spot], obstacles: [Obstacle], margin: F64) -> LaidTile? {
-  claim if result is some(laid) { laid.tile == tile and @has_marked_slivers(laid, margin) }
+fn Job.fitted(
+  self,
+  tile: Tile,
+  outline: [Spot],
+  obstacles: [Obstacle],
+  allowance: F64,
+) -> LaidTile? {
+  claim if result is some(laid) { laid.tile == tile and @has_marked_slivers(laid, allowance) }
 
-  shape = shrunk(tile, margin)
+  shape = shrunk(tile, allowance)
 
   // Most tiles are near no obstacle, which takes just one pass to find.
   first_near = obstacles.find_where(obstacle => obstacle.is_near_tile(shape)) else obstacles.size
@@ -377,10 +324,7 @@ fn Job.fitted(self, tile: Tile, outline: [Spot], obstacles: [Obstacle], margin: 
 
   holes = rest.filter(obstacle => obstacle.cuts_tile(shape)).map(obstacle => obstacle.outline)
 
-  // A piece of exactly the given share is no sliver, though shrinking may take more of it than of
-  // the offcut. This allows for twice what it can lose.
-  percent = F64(@sliver_percent) - 4.0 * margin * F64(100 - @sliver_percent)
-  least_area = polygon.area(shape) * percent / 100.0
+  least_area = polygon.area(shape) * lowered(@sliver_percent, allowance) / 100.0
   pieces = Region { outline, holes }.pieces_inside(shape)
     .map(region => Piece { region, is_sliver: region.area() < least_area, is_by_obstacle })
 

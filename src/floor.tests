@@ -261,7 +261,7 @@ test "skipping what's under the obstacles changes no tile, nor their order" (
   job = with_stars(each(Sample.rectangle, Sample.island).job(F64(side)), stars)
   floor = job.lay(position_of(x, y))
   expect floor.tiles == tiles_near(floor.outline, [])
-    .filter_map(tile => job.fitted(tile, floor.outline, floor.obstacles, floor.margin))
+    .filter_map(tile => job.fitted(tile, floor.outline, floor.obstacles, floor.allowance))
 }
 
 // Returns how far a corner is from another, in half sides. Pattern corners can only be a round
@@ -355,10 +355,10 @@ test "exactly half a tile isn't under 50% of it, but it's under 51%" {
   expect halves > 20
 }
 
-// The claim on the margin goes by how far the room is from the pattern's middle.
-test "an ordinary room's margin is under a 10-billionth of a side" (seed: Int, side: TestSide) {
+// The claim on the allowance goes by how far the room is from the pattern's middle.
+test "an ordinary room's allowance is under a 10-billionth of a side" (seed: Int, side: TestSide) {
   job = Job { ..Sample.island.job(F64(side)), start: Corner { x: 100, y: 700 } }
-  expect 0.0 < job.lay(search.positions(seed, 1)[0]).margin < 1e-10
+  expect 0.0 < job.lay(search.positions(seed, 1)[0]).allowance < 1e-10
 }
 
 test "the smallest room that has a start is laid, even in the largest tiles" (seed: Int) {

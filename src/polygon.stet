@@ -55,6 +55,12 @@ pub fn middle(polygon: [Spot]) -> Spot {
   total.scale(1.0 / F64(polygon.size))
 }
 
+// Returns how far the farthest corner is from (0, 0).
+pub fn reach(polygon: [Spot]) -> F64 {
+  farthest = polygon.max_by(corner => corner.length()) else panic("a polygon has corners")
+  farthest.length()
+}
+
 // A spot that's on the outline itself may count either way.
 pub fn contains(polygon: [Spot], spot: Spot) -> Bool {
   var is_inside = false
