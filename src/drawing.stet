@@ -33,7 +33,7 @@ pub type View {
 
 // Fits all of the tiles, offcuts included, into a square, at its top and centered across it.
 pub fn View.fitting(floor: Floor, corner: Spot, size: F64) -> View {
-  var low = floor.outline[0], high = floor.outline[0]
+  var low = floor.site.outline[0], high = floor.site.outline[0]
   for laid in floor.tiles {
     for spot in laid.tile.shape() {
       low = low.min(spot)
@@ -94,11 +94,11 @@ fn View.arc(self, arc: Arc) -> Html {
 // a sliver. It's thinner where the tiles are small, or it would hide their offcuts. The obstacles
 // go under the tiles too, with their gray under the offcuts.
 pub fn View.draw(self, floor: Floor) -> Html {
-  room = @polygon(floor.outline)
+  room = @polygon(floor.site.outline)
   wall_width = min(7.0 / @scale, 0.3)
   offcuts = floor.tiles.filter(laid => laid.fit is :cut(_)).map(laid => @polygon(laid.tile.shape()))
   """
-    <clipPath id="room">{@region(floor.region())}</clipPath>
+    <clipPath id="room">{@region(floor.site.region())}</clipPath>
     {@obstacles(floor)}<g id="offcuts" fill="none" stroke="#c4c0b8" stroke-width="{@line_width(0.015)}" stroke-linejoin="round">
     {offcuts}</g>
     <g id="walls" fill="none" stroke="{ink}" stroke-width="{@length(wall_width)}">{room}</g>
@@ -111,18 +111,18 @@ pub fn View.draw(self, floor: Floor) -> Html {
 }
 
 fn View.obstacles(self, floor: Floor) -> Html {
-  if floor.obstacles.is_empty() { return "" }
+  if floor.site.obstacles.is_empty() { return "" }
 
-  shapes = floor.obstacles.map(obstacle => @polygon(obstacle.outline))
+  shapes = floor.site.obstacles.map(obstacle => @polygon(obstacle.outline))
   "<g id=\"obstacles\" fill=\"{obstacle_fill}\">\n{shapes}</g>\n"
 }
 
 // A pipe's edge is thinner than a wall's, or it would be all ink.
 fn View.obstacle_edges(self, floor: Floor, wall_width: F64) -> Html {
-  if floor.obstacles.is_empty() { return "" }
+  if floor.site.obstacles.is_empty() { return "" }
 
   var edges = List<Html>()
-  for obstacle in floor.obstacles {
+  for obstacle in floor.site.obstacles {
     width = @length(min(wall_width, polygon.breadth(obstacle.outline) / 2.0))
     edges.push("<g stroke-width=\"{width}\">{@polygon(obstacle.outline)}</g>")
   }

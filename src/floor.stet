@@ -1,16 +1,15 @@
 // The pattern laid in a room at one position, with its tiles cut to the walls and obstacles.
-//
-// The room is moved and scaled to the pattern, so lengths here are in tile sides.
 import vectors { vec2 }
 import ./allowance { allowance_for, is_slight, lowered, shrunk }
 import ./exact { Place }
 import ./halves { Edge, Kind }
 import ./lattice { Point }
-import ./obstacle { Obstacle, any_covers_patch }
-import ./pattern { Disc }
+import ./obstacle { Obstacle }
+import ./pattern
 import ./penrose { Border, Triangle }
 import ./polygon { Polygon, Region, Spot }
 import ./room { Corner, Room }
+import ./site { Site }
 import ./tiles { Tile, middle_of }
 
 // In millimeters. It's no finer and no longer than an outline's measurements can be.
@@ -38,12 +37,7 @@ pub type Fit = whole | cut(List<Piece>)
 
 pub data LaidTile { tile: Tile, fit: Fit }
 
-pub type Floor {
-  pub readonly outline: Polygon,
-  pub readonly obstacles: List<Obstacle>,
-  pub readonly tiles: List<LaidTile>,
-  allowance: F64,  // the share that they were shrunk by to be fitted
-}
+pub type Floor { pub readonly site: Site, pub readonly tiles: List<LaidTile> }
   claim any level: Int {
     every laid in @tiles { laid.tile.is_in_level(level) }
   }
@@ -91,64 +85,54 @@ spec fn Job.has_marked_slivers(self, laid: LaidTile, allowance: F64) -> Bool {
   every piece in pieces { piece.is_sliver == (piece.region.area() < share) }
 }
 
-spec fn LaidTile.keeps_off(self, obstacles: [Obstacle], allowance: F64) -> Bool {
-  shape = shrunk(@tile, allowance)
-  every obstacle in obstacles {
+spec fn LaidTile.keeps_off_obstacles(self, site: Site) -> Bool {
+  shape = shrunk(@tile, site.allowance)
+  every obstacle in site.obstacles {
     not obstacle.covers_tile(shape) and (@fit is :cut(_) or not obstacle.cuts_tile(shape))
   }
-}
-
-// Whether a tile is in a patch of the pattern that's found to be wholly under an obstacle.
-spec fn is_in_covered_patch(tile: Tile, outline: [Spot], obstacles: [Obstacle]) -> Bool {
-  level = pattern.levels_to_cover(polygon.reach(outline))
-  pattern.refuses(tile, level, disc => not any_covers_patch(obstacles, disc))
 }
 
 // The only reasons not to lay a tile of the pattern: it lies across the wheel's rim, its bounds
 // don't touch the floor, or it has no piece on the floor. Tests check these, since they use
 // floating point.
-spec fn Job.passes_over(self, half: Triangle, level: Int, floor: Floor) -> Bool {
-  pattern.is_left_out(half, level, disc => touches_floor(disc, floor.outline, floor.obstacles))
-    or any tile: Tile {
-      tile.has_half(half) and @fitted(tile, floor.outline, floor.obstacles, floor.allowance) is none
-    }
+spec fn Job.passes_over(self, half: Triangle, level: Int, site: Site) -> Bool {
+  pattern.is_left_out(half, level, patch => site.floor_touches(patch))
+    or any tile: Tile { tile.has_half(half) and @fitted(tile, site) is none }
 }
 
 pub fn Job.lay(self, position: Position) -> Floor {
-  spec level = pattern.levels_to_cover(polygon.reach(result.outline))
+  spec level = result.site.level()
   claim every laid in result.tiles { laid.tile.is_in_level(level) }
   claim every half in penrose.level(level) {
-    result.tiles.any(laid => laid.tile.has_half(half)) or @passes_over(half, level, result)
+    result.tiles.any(laid => laid.tile.has_half(half)) or @passes_over(half, level, result.site)
   }
 
-  claim if @start is none { identical(result.allowance, 0.0) }
-  claim is_slight(result.allowance, result.outline)
-  claim every laid in result.tiles { @has_marked_slivers(laid, result.allowance) }
+  claim if @start is none { identical(result.site.allowance, 0.0) }
+  claim is_slight(result.site.allowance, result.site.outline)
+  claim every laid in result.tiles { @has_marked_slivers(laid, result.site.allowance) }
 
   // No tile is laid under an obstacle, and one that an obstacle cuts isn't laid whole.
-  claim every laid in result.tiles { laid.keeps_off(result.obstacles, result.allowance) }
-  claim every laid in result.tiles {
-    not is_in_covered_patch(laid.tile, result.outline, result.obstacles)
-  }
-
-  claim result.obstacles.size == @room.obstacles.size
+  claim every laid in result.tiles { laid.keeps_off_obstacles(result.site) }
+  claim every laid in result.tiles { not result.site.is_in_covered_patch(laid.tile) }
+  claim result.site.obstacles.size == @room.obstacles.size
 
   // The setter isn't told to cut a tile of which nothing is laid.
   claim every laid in result.tiles {
     if laid.fit is :cut(pieces) { not pieces.is_empty() }
   }
 
-  slid = @slid(position)
-  outline = @placed(@room.corners, slid)
-  obstacles = @room.obstacles.map(corners => Obstacle(@placed(corners, slid)))
-  near = tiles_near(outline, obstacles)
+  site = @site(position)
+  tiles = site.tiles_near().filter_map(tile => @fitted(tile, site))
+  Floor { site, tiles }
+}
+
+// Puts the room on the pattern at this position, and then slides it to any chosen start.
+fn Job.site(self, position: Position) -> Site {
+  first = @slid(position)
+  outline = @placed(@room.corners, first)
+  obstacles = @room.obstacles.map(corners => Obstacle(@placed(corners, first)))
   allowance = if @start is none { 0.0 } else { allowance_for(outline) }
-  Floor {
-    outline,
-    obstacles,
-    tiles: near.filter_map(tile => @fitted(tile, outline, obstacles, allowance)),
-    allowance,
-  }
+  Site { outline, obstacles, allowance }
 }
 
 // Across each edge of a laid tile is another that matches it, unless the floor ends there.
@@ -156,11 +140,11 @@ pub proof fn leaves_no_gap(job: Job, position: Position, floor: Floor, tile: Til
   require job.lay(position) returns _, identical(floor, job.lay(position))
   require floor.has(tile), tile.borders().has(border)
 
-  spec level = pattern.levels_to_cover(polygon.reach(floor.outline))
+  spec level = floor.site.level()
   claim floor.tiles.any(other => other.tile.borders().has(border.facing()))
     or penrose.rim(level).has(border)
     or penrose.level(level)
-      .any(half => half.has(border.facing()) and job.passes_over(half, level, floor))
+      .any(half => half.has(border.facing()) and job.passes_over(half, level, floor.site))
 
   tiles.has_halves_around_it(level, tile)
   if penrose.level(level).first_where(each => each.has(border.facing())) is some(half) {
@@ -176,9 +160,9 @@ pub proof fn leaves_no_gap(job: Job, position: Position, floor: Floor, tile: Til
 proof fn has_or_passes_over(job: Job, position: Position, floor: Floor, half: Triangle) {
   require job.lay(position) returns _, identical(floor, job.lay(position))
 
-  spec level = pattern.levels_to_cover(polygon.reach(floor.outline))
+  spec level = floor.site.level()
   claim if penrose.level(level).has(half) {
-    floor.tiles.any(laid => laid.tile.has_half(half)) or job.passes_over(half, level, floor)
+    floor.tiles.any(laid => laid.tile.has_half(half)) or job.passes_over(half, level, floor.site)
   }
 }
 
@@ -194,23 +178,20 @@ pub proof fn obstacles_leave_other_tiles_alone(
   require identical(job.side, bare.side), job.sliver_percent == bare.sliver_percent
   require job.start == bare.start
   require job.lay(position) returns _, bare.lay(position) returns _
-  require every obstacle in job.lay(position).obstacles {
-    shape = shrunk(laid.tile, job.lay(position).allowance)
+  require every obstacle in job.lay(position).site.obstacles {
+    shape = shrunk(laid.tile, job.lay(position).site.allowance)
     not obstacle.cuts_tile(shape) and not obstacle.covers_tile(shape)
   }
 
-  require not is_in_covered_patch(laid.tile, job.lay(position).outline, job.lay(position).obstacles)
+  require not job.lay(position).site.is_in_covered_patch(laid.tile)
 
   claim job.lay(position).tiles.any(each => identical(each, laid))
     == bare.lay(position).tiles.any(each => identical(each, laid))
 
-  spec (floor, bare_floor) = (job.lay(position), bare.lay(position))
-  prove identical(floor.outline, bare_floor.outline)
-  is_near_either_way(laid.tile, floor.outline, floor.obstacles, bare_floor.obstacles)
-  prove identical(
-    job.fitted(laid.tile, floor.outline, floor.obstacles, floor.allowance),
-    bare.fitted(laid.tile, floor.outline, bare_floor.obstacles, bare_floor.allowance),
-  )
+  spec (site, bare_site) = (job.lay(position).site, bare.lay(position).site)
+  prove identical(site.outline, bare_site.outline)
+  is_near_either_way(laid.tile, site, bare_site)
+  prove identical(job.fitted(laid.tile, site), bare.fitted(laid.tile, bare_site))
 
   lays_what_fits(job, position, laid)
   lays_what_fits(bare, position, laid)
@@ -221,25 +202,20 @@ proof fn lays_what_fits(job: Job, position: Position, laid: LaidTile) {
 
   spec floor = job.lay(position)
   claim floor.tiles.any(each => identical(each, laid))
-    == (tiles_near(floor.outline, floor.obstacles).has(laid.tile)
-      and job.fitted(laid.tile, floor.outline, floor.obstacles, floor.allowance) is some(found)
+    == (floor.site.tiles_near().has(laid.tile)
+      and job.fitted(laid.tile, floor.site) is some(found)
       and identical(found, laid))
 }
 
-proof fn is_near_either_way(
-  tile: Tile,
-  outline: [Spot],
-  obstacles: [Obstacle],
-  no_obstacles: [Obstacle],
-) {
-  require no_obstacles.is_empty(), not is_in_covered_patch(tile, outline, obstacles)
-  require tiles_near(outline, obstacles) returns _, tiles_near(outline, no_obstacles) returns _
+proof fn is_near_either_way(tile: Tile, site: Site, bare: Site) {
+  require identical(site.outline, bare.outline), bare.obstacles.is_empty()
+  require not site.is_in_covered_patch(tile)
+  require site.tiles_near() returns _, bare.tiles_near() returns _
 
-  claim tiles_near(outline, obstacles).has(tile) == tiles_near(outline, no_obstacles).has(tile)
+  claim site.tiles_near().has(tile) == bare.tiles_near().has(tile)
 
-  spec level = pattern.levels_to_cover(polygon.reach(outline))
-  prove pattern.refuses(tile, level, disc => touches_floor(disc, outline, obstacles))
-    == pattern.refuses(tile, level, disc => touches_floor(disc, outline, no_obstacles))
+  prove pattern.refuses(tile, site.level(), patch => site.floor_touches(patch))
+    == pattern.refuses(tile, site.level(), patch => bare.floor_touches(patch))
 }
 
 // Slides the shortest way that brings the left end of a level edge onto the start, if there is one.
@@ -260,7 +236,7 @@ fn nearest_left_end(spot: Spot) -> Point {
   var radius = 1.0
   loop {
     (up, down) = (vec2(radius, radius), vec2(radius, -radius))
-    near = tiles_near([spot - up, spot + down, spot + up, spot - down], [])
+    near = Site { outline: [spot - up, spot + down, spot + up, spot - down] }.tiles_near()
     ends = near.flat_map(tile => tile.edges().filter_map(edge => edge.left_end()))
     nearest = ends.min_by(end => (end.place() - spot).length())
 
@@ -285,30 +261,13 @@ fn Job.placed(self, corners: [Corner], position: Position) -> Polygon {
   corners.map(corner => @place(corner, position))
 }
 
-// The pattern carries on behind the obstacles, but it isn't worked out there.
-fn tiles_near(outline: [Spot], obstacles: [Obstacle]) -> List<Tile> {
-  pattern.tiles_over(polygon.reach(outline), disc => touches_floor(disc, outline, obstacles))
-}
-
-fn touches_floor(disc: Disc, outline: [Spot], obstacles: [Obstacle]) -> Bool {
-  touches_room(disc, outline) and not any_covers_patch(obstacles, disc)
-}
-
-fn touches_room(disc: Disc, outline: [Spot]) -> Bool {
-  polygon.contains(outline, disc.center)
-    or polygon.outline_is_within(outline, disc.radius, disc.center)
-}
-
 // Returns none for a tile that's outside the room, or under an obstacle.
-fn Job.fitted(
-  self,
-  tile: Tile,
-  outline: [Spot],
-  obstacles: [Obstacle],
-  allowance: F64,
-) -> LaidTile? {
-  claim if result is some(laid) { laid.tile == tile and @has_marked_slivers(laid, allowance) }
+fn Job.fitted(self, tile: Tile, site: Site) -> LaidTile? {
+  claim if result is some(laid) {
+    laid.tile == tile and @has_marked_slivers(laid, site.allowance)
+  }
 
+  Site { outline, obstacles, allowance } = site
   shape = shrunk(tile, allowance)
 
   // Most tiles are near no obstacle, which takes just one pass to find.
@@ -330,11 +289,6 @@ fn Job.fitted(
 
   // A wall that grazes a corner can leave nothing, once it's rounded.
   if pieces.is_empty() { none } else { LaidTile { tile, fit: :cut(pieces) } }
-}
-
-// The room less its obstacles.
-pub fn Floor.region(self) -> Region {
-  Region { outline: @outline, holes: @obstacles.map(obstacle => obstacle.outline) }
 }
 
 // Each piece counts, so a tile that's divided may leave several.

@@ -1,5 +1,6 @@
 import math { pi }
 import ./lattice { golden_ratio }
+import ./pattern { Disc }
 import ./samples { Sample, Star, with_stars }
 import ./search
 
@@ -39,8 +40,8 @@ test "a spot in the room is covered once, and one outside isn't" (sample: Sample
   regions = floor.tiles.flat_map(laid => laid.regions())
   for i in -8..30 {
     for j in -8..30 {
-      spot = floor.outline[0] + vec2(F64(i) * 0.2513 + 0.0171, F64(j) * 0.2371 + 0.0313)
-      expected = if floor.region().contains(spot) { 1 } else { 0 }
+      spot = floor.site.outline[0] + vec2(F64(i) * 0.2513 + 0.0171, F64(j) * 0.2371 + 0.0313)
+      expected = if floor.site.region().contains(spot) { 1 } else { 0 }
       expect regions.count(region => region.contains(spot)) == expected
     }
   }
@@ -105,8 +106,8 @@ test "any spiky room is filled exactly, by tiles that match" (radii: [Radius; 11
   expect edges.size == 4 * floor.tiles.size
   for edge in edges {
     middle = edge.from.plus(edge.to).place().scale(0.5)
-    is_on_wall = polygon.outline_is_within(floor.outline, 1e-6, middle)
-    if polygon.contains(floor.outline, middle) and not is_on_wall {
+    is_on_wall = polygon.outline_is_within(floor.site.outline, 1e-6, middle)
+    if polygon.contains(floor.site.outline, middle) and not is_on_wall {
       expect edges.has(edge.facing())
     }
   }
@@ -175,11 +176,11 @@ test "nothing is laid under an obstacle, and all the rest is covered once" (
 
   // Each obstacle is probed on both sides of each side, however small it is.
   var spots = List.filled_by(400, i => {
-    floor.outline[0]
+    floor.site.outline[0]
       + vec2(F64(i % 20) * 100.3 + 7.1, F64(i / 20) * 75.7 + 3.3).scale(1.0 / job.side)
   })
 
-  for obstacle in floor.obstacles {
+  for obstacle in floor.site.obstacles {
     for i, from in obstacle.outline {
       to = obstacle.outline[(i + 1) % obstacle.outline.size]
       for aside in [-0.00123, 0.00123] {
@@ -190,8 +191,8 @@ test "nothing is laid under an obstacle, and all the rest is covered once" (
 
   regions = floor.tiles.flat_map(laid => laid.regions())
   for spot in spots {
-    is_under = floor.obstacles.any(obstacle => polygon.contains(obstacle.outline, spot))
-    expected = if polygon.contains(floor.outline, spot) and not is_under { 1 } else { 0 }
+    is_under = floor.site.obstacles.any(obstacle => polygon.contains(obstacle.outline, spot))
+    expected = if polygon.contains(floor.site.outline, spot) and not is_under { 1 } else { 0 }
     expect regions.count(region => region.contains(spot)) == expected
   }
 }
@@ -208,7 +209,7 @@ test "an obstacle changes just the tiles that it takes some of, and by that much
   floor = with_stars(bare, stars).lay(position)
   var after = Map.of(floor.tiles, laid => (laid.tile, laid))
   for before in bare.lay(position).tiles {
-    taken = floor.obstacles.flat_map(each => {
+    taken = floor.site.obstacles.flat_map(each => {
       polygon.pieces_inside(each.outline.reversed(), before.tile.shape())
     })
 
@@ -243,8 +244,8 @@ test "every tile that's worked out is on the floor or within ten sides of it" (
 ) {
   sample = each(Sample.rectangle, Sample.island)
   floor = with_stars(sample.job(F64(side)), stars).lay(position_of(x, y))
-  (region, borders) = (floor.region(), floor.region().borders())
-  for tile in tiles_near(floor.outline, floor.obstacles) {
+  (region, borders) = (floor.site.region(), floor.site.region().borders())
+  for tile in floor.site.tiles_near() {
     middle = middle_of(tile.shape())
     expect region.contains(middle)
       or borders.any(border => polygon.outline_is_within(border, 10.0, middle))
@@ -260,8 +261,8 @@ test "skipping what's under the obstacles changes no tile, nor their order" (
 ) {
   job = with_stars(each(Sample.rectangle, Sample.island).job(F64(side)), stars)
   floor = job.lay(position_of(x, y))
-  expect floor.tiles == tiles_near(floor.outline, [])
-    .filter_map(tile => job.fitted(tile, floor.outline, floor.obstacles, floor.allowance))
+  every_tile = Site { outline: floor.site.outline }.tiles_near()
+  expect floor.tiles == every_tile.filter_map(tile => job.fitted(tile, floor.site))
 }
 
 // Returns how far a corner is from another, in half sides. Pattern corners can only be a round
@@ -310,7 +311,7 @@ test "a tile that only touches a wall or an obstacle isn't cut, and leaves no pi
   start = Corner { x: 0, y: 0 }
   job = Job { room, side, sliver_percent: 20, start }
   floor = job.lay(position_of(x, y))
-  a = floor.corner_at(job.place(start, floor.outline[0]))
+  a = floor.corner_at(job.place(start, floor.site.outline[0]))
   for laid in floor.tiles {
     corners = laid.tile.corners().map(corner => half_sides_between(a, corner))
     expect reaches_into(corners, low, high) and not corners.all(spot => is_in_box(spot, near, far))
@@ -358,7 +359,7 @@ test "exactly half a tile isn't under 50% of it, but it's under 51%" {
 // The claim on the allowance goes by how far the room is from the pattern's middle.
 test "an ordinary room's allowance is under a 10-billionth of a side" (seed: Int, side: TestSide) {
   job = Job { ..Sample.island.job(F64(side)), start: Corner { x: 100, y: 700 } }
-  expect 0.0 < job.lay(search.positions(seed, 1)[0]).allowance < 1e-10
+  expect 0.0 < job.lay(search.positions(seed, 1)[0]).site.allowance < 1e-10
 }
 
 test "the smallest room that has a start is laid, even in the largest tiles" (seed: Int) {

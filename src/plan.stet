@@ -28,7 +28,7 @@ pub fn svg(job: Job, choice: Choice, seed: Int) -> Text {
   corner = vec2(F64(margin), F64(heading_height))
   view = View.fitting(floor, corner, size: F64(page_width - 2 * margin))
   key_top = F64(heading_height + margin) + view.height.ceil()
-  key_height = if floor.obstacles.is_empty() { 170.0 } else { 212.0 }
+  key_height = if floor.site.obstacles.is_empty() { 170.0 } else { 212.0 }
   var lengths = wall_lengths(job, floor, view)
   add_obstacle_lengths(job, floor, view, edit lengths)
   marks = setting_out(job, floor, view, edit lengths)
@@ -44,7 +44,7 @@ pub fn svg(job: Job, choice: Choice, seed: Int) -> Text {
     <g id="wall-lengths" font-size="14" text-anchor="middle" stroke="white" stroke-width="5" stroke-linejoin="round" paint-order="stroke">
     {lengths.map(label => label.element)}</g>
     <g id="key" transform="translate({margin} {key_top})">
-    {key(job, floor.counts())}{obstacle_row(floor.obstacles.size)}
+    {key(job, floor.counts())}{obstacle_row(floor.site.obstacles.size)}
     </g>
     </svg>
 
@@ -57,7 +57,7 @@ fn setting_out(job: Job, floor: Floor, view: View, edit lengths: List<Label>) ->
   first = start.find(job, floor)
     else return "<g id=\"start\"><text x=\"{margin}\" y=\"136\">{start.no_directions}</text></g>"
 
-  (a, o) = (view.place(first.spot), view.place(floor.outline[0]))
+  (a, o) = (view.place(first.spot), view.place(floor.site.outline[0]))
   y = a.y.to_fixed(2)
 
   // The points may be close together, so each one's letter goes on the side away from the other.
@@ -104,7 +104,7 @@ fn letter_box(middle: Spot) -> TextBox {
 
 fn wall_lengths(job: Job, floor: Floor, view: View) -> List<Label> {
   var labels = List<Label>()
-  outline = floor.outline.map(corner => view.place(corner))
+  outline = floor.site.outline.map(corner => view.place(corner))
   for i, wall in job.room.walls() {
     (from, to) = (outline[i], outline[(i + 1) % outline.size])
 
@@ -126,7 +126,7 @@ fn wall_lengths(job: Job, floor: Floor, view: View) -> List<Label> {
 
 // An obstacle goes clockwise, so the outside of each of its walls is on the obstacle.
 fn add_obstacle_lengths(job: Job, floor: Floor, view: View, edit labels: List<Label>) {
-  for number, obstacle in floor.obstacles {
+  for number, obstacle in floor.site.obstacles {
     outline = obstacle.outline.map(corner => view.place(corner))
     for i, wall in room.walls_between(job.room.obstacles[number]) {
       (from, to) = (outline[i], outline[(i + 1) % outline.size])

@@ -45,7 +45,7 @@ test "positions are compared once they've slid to the start" (right: Across, up:
   candidates = positions(seed, 6)
   best = choose(job, candidates).floor.counts()
   for position in candidates {
-    other = job.lay(job.lay(position).outline[0]).counts()
+    other = job.lay(job.lay(position).site.outline[0]).counts()
     expect (best.slivers, best.cut()) <= (other.slivers, other.cut())
   }
 }

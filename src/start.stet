@@ -60,21 +60,21 @@ pub fn find(job: Job, floor: Floor) -> Start? {
   // Any other is on the floor, and so is the point that its directions lead to.
   claim if job.start is none and result is some(start) {
     o = job.room.corners[0]
-    floor.region().contains(start.spot) and any point: Corner {
+    floor.site.region().contains(start.spot) and any point: Corner {
       point.x == o.x + start.right and point.y == o.y + start.up and job.room.has_on_floor(point)
     }
   }
 
   point = job.start else return near_middle(job, floor)
   o = job.room.corners[0]
-  Start { spot: job.place(point, floor.outline[0]), right: point.x - o.x, up: point.y - o.y }
+  Start { spot: job.place(point, floor.site.outline[0]), right: point.x - o.x, up: point.y - o.y }
 }
 
 // Begins near the room's middle, so that small errors have the least distance to grow over. Returns
 // none if there's no such point on the floor.
 fn near_middle(job: Job, floor: Floor) -> Start? {
-  middle = polygon.middle(floor.outline)
-  region = floor.region()
+  middle = polygon.middle(floor.site.outline)
+  region = floor.site.region()
   var nearest: Start? = none, least = F64.infinity()
   for laid in floor.tiles {
     for edge in laid.tile.edges() {
@@ -82,7 +82,7 @@ fn near_middle(job: Job, floor: Floor) -> Start? {
       distance = (spot - middle).length()
       if distance >= least or not region.contains(spot) { continue }
 
-      offset = (spot - floor.outline[0]).scale(job.side)
+      offset = (spot - floor.site.outline[0]).scale(job.side)
       start = Start { spot, right: rounded(offset.x), up: rounded(offset.y) }
       if start.is_on_floor(job.room) { (nearest, least) = (start, distance) }
     }

@@ -10,7 +10,7 @@ test "measuring from the first corner finds a tile's edge along the x axis" (x: 
   start = find(job, floor) else panic("these rooms are large enough")
   offset = (start.spot - position).scale(150.0)
   expect (vec2(F64(start.right), F64(start.up)) - offset).max_abs_component() <= 0.5
-  expect polygon.contains(floor.outline, start.spot)
+  expect polygon.contains(floor.site.outline, start.spot)
   expect floor.tiles.any(laid => {
     [start.spot, start.spot + vec2(1.0, 0.0)].all(
       end => laid.tile.shape().any(corner => (corner - end).length() < 1e-9)
@@ -97,11 +97,11 @@ test "the directions lead to the nearest end that --start would accept" (
   room = Room.read(each(Tiny.all).outline)
   job = Job { room, side: F64(side) / 10.0, sliver_percent: 20 }
   floor = job.lay(vec2(F64(x) / 7.0 + 0.0123, F64(y) / 7.0 + 0.0457))
-  (o, middle) = (room.corners[0], polygon.middle(floor.outline))
+  (o, middle) = (room.corners[0], polygon.middle(floor.site.outline))
   usable = left_ends(floor).filter_map(end => {
-    offset = (end - floor.outline[0]).scale(job.side)
+    offset = (end - floor.site.outline[0]).scale(job.side)
     entry: Entry = "{F64(o.x) + offset.x.round()},{F64(o.y) + offset.y.round()}"
-    if floor.region().contains(end) and is_accepted(entry, room) { (end, entry) } else { none }
+    if floor.site.region().contains(end) and is_accepted(entry, room) { (end, entry) } else { none }
   })
 
   start = find(job, floor) else {
@@ -124,10 +124,10 @@ test "the whole room slides the shortest way that puts a level edge at the chose
   job = with_start(free, right, up)
   position = vec2(F64(x) / 7.0, F64(y) / 7.0)
   (before, after) = (free.lay(position), job.lay(position))
-  slide = after.outline[0] - position
-  for i, border in after.region().borders() {
+  slide = after.site.outline[0] - position
+  for i, border in after.site.region().borders() {
     for j, corner in border {
-      expect (corner - before.region().borders()[i][j] - slide).length() < 1e-9
+      expect (corner - before.site.region().borders()[i][j] - slide).length() < 1e-9
     }
   }
 
