@@ -1,9 +1,10 @@
 // Draws a floor from above, as SVG elements.
 import markup
 import vectors { vec2 }
-import ./floor { Floor, Piece }
+import ./floor { Floor, Sliver }
 import ./halves { Kind }
 import ./polygon { Region, Spot }
+import ./site { Site }
 import ./tiles { Arc, Color }
 
 pub const ink = "#2b2a28"
@@ -158,7 +159,7 @@ fn View.slivers(self, floor: Floor) -> Html {
 fn View.sliver_rings(self, floor: Floor) -> Html {
   var rings = List<Html>()
   for sliver in floor.slivers() {
-    middle = @place(ring_center(sliver))
+    middle = @place(ring_center(sliver, floor.site))
     (x, y) = (middle.x.to_fixed(@decimals), middle.y.to_fixed(@decimals))
     rings.push("<circle cx=\"{x}\" cy=\"{y}\" r=\"{@length(0.3)}\"/>\n")
   }
@@ -170,9 +171,9 @@ fn View.sliver_rings(self, floor: Floor) -> Html {
 }
 
 // The middle of a sliver that wraps around an obstacle may be on the obstacle, or on another piece.
-fn ring_center(sliver: Piece) -> Spot {
+fn ring_center(sliver: Sliver, site: Site) -> Spot {
   middle = polygon.middle(sliver.region.outline)
-  is_astray = sliver.is_by_obstacle and not sliver.region.contains(middle)
+  is_astray = not sliver.region.contains(middle) and site.any_obstacle_cuts(sliver.tile)
   if is_astray { sliver.region.inner_spot() } else { middle }
 }
 

@@ -26,11 +26,10 @@ pub data Job {
 // The spot of the pattern that the room's first corner is put on, before any slide to the start.
 pub type Position = Spot
 
-pub data Piece {
-  region: Region,
-  is_sliver: Bool,
-  is_by_obstacle: Bool,  // whether an obstacle cuts its tile
-}
+pub data Piece { region: Region, is_sliver: Bool }
+
+// A piece that's a sliver, and the tile that it's cut from.
+pub data Sliver { tile: Tile, region: Region }
 
 // An obstacle, or a wall that sticks into the room, can cut one tile into several pieces.
 pub type Fit = whole | cut(List<Piece>)
@@ -285,7 +284,7 @@ fn Job.fitted(self, tile: Tile, site: Site) -> LaidTile? {
 
   least_area = polygon.area(shape) * lowered(@sliver_percent, allowance) / 100.0
   pieces = Region { outline, holes }.pieces_inside(shape)
-    .map(region => Piece { region, is_sliver: region.area() < least_area, is_by_obstacle })
+    .map(region => Piece { region, is_sliver: region.area() < least_area })
 
   // A wall that grazes a corner can leave nothing, once it's rounded.
   if pieces.is_empty() { none } else { LaidTile { tile, fit: :cut(pieces) } }
@@ -302,18 +301,22 @@ spec fn LaidTile.sliver_count(self) -> Int {
 pub spec fn Floor.sliver_count(self) -> Int { @tiles.sum(laid => laid.sliver_count()) }
 pub spec fn Floor.cut_count(self) -> Int { @tiles.count(laid => laid.fit is not :whole) }
 
-spec fn LaidTile.slivers(self) -> [Piece] {
+spec fn LaidTile.slivers(self) -> [Sliver] {
   match @fit {
     :whole => []
-    :cut(pieces) => pieces.filter(piece => piece.is_sliver)
+    :cut(pieces) => slivers_among(pieces, @tile)
   }
 }
 
-pub fn Floor.slivers(self) -> List<Piece> {
+spec fn slivers_among(pieces: [Piece], tile: Tile) -> [Sliver] {
+  pieces.filter(piece => piece.is_sliver).map(piece => Sliver { tile, region: piece.region })
+}
+
+pub fn Floor.slivers(self) -> List<Sliver> {
   claim result.size == @sliver_count()
   claim identical(result, @tiles.flat_map(laid => laid.slivers()))
 
-  var slivers = List<Piece>()
+  var slivers = List<Sliver>()
   for done, laid in @tiles {
     // The slivers so far are those of the tiles that are done.
     invariant identical(slivers, @tiles[..done].flat_map(each => each.slivers()))
@@ -322,9 +325,11 @@ pub fn Floor.slivers(self) -> List<Piece> {
     spec before = slivers
     for at, piece in pieces {
       // The slivers so far are the earlier tiles', and then this one's.
-      invariant identical(slivers, before + pieces[..at].filter(each => each.is_sliver))
+      invariant identical(slivers, before + slivers_among(pieces[..at], laid.tile))
 
-      if piece.is_sliver { slivers.push(piece) }
+      if piece.is_sliver {
+        slivers.push(Sliver { tile: laid.tile, region: piece.region })
+      }
     }
   }
 

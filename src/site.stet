@@ -1,4 +1,5 @@
 // A room that's been moved and scaled onto the pattern, so lengths here are in tile sides.
+import ./allowance { shrunk }
 import ./obstacle { Obstacle, any_covers_patch }
 import ./pattern { Disc }
 import ./polygon { Polygon, Region }
@@ -28,6 +29,11 @@ pub fn Site.floor_touches(self, patch: Disc) -> Bool {
 fn Site.room_touches(self, patch: Disc) -> Bool {
   polygon.contains(@outline, patch.center)
     or polygon.outline_is_within(@outline, patch.radius, patch.center)
+}
+
+pub fn Site.any_obstacle_cuts(self, tile: Tile) -> Bool {
+  shape = shrunk(tile, @allowance)
+  @obstacles.any(obstacle => obstacle.cuts_tile(shape))
 }
 
 // How often the wheel is subdivided to cover the room.
