@@ -1,7 +1,8 @@
 // Draws a floor from above, as SVG elements.
 import markup
 import vectors { vec2 }
-import ./floor { Floor, Sliver }
+import ./fitting { Sliver }
+import ./floor { Floor }
 import ./halves { Kind }
 import ./polygon { Region, Spot }
 import ./site { Site }

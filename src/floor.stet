@@ -1,20 +1,20 @@
 // The pattern laid in a room at one position, with its tiles cut to the walls and obstacles.
 import vectors { vec2 }
-import ./allowance { allowance_for, is_slight, lowered, shrunk }
+import ./allowance { allowance_for, is_slight, shrunk }
 import ./exact { Place }
+import ./fitting { LaidTile, Percent, Sliver, fitted, slivers_among }
 import ./halves { Edge, Kind }
 import ./lattice { Point }
 import ./obstacle { Obstacle }
 import ./pattern
 import ./penrose { Border, Triangle }
-import ./polygon { Polygon, Region, Spot }
+import ./polygon { Polygon, Spot }
 import ./room { Corner, Room }
 import ./site { Site }
-import ./tiles { Tile, middle_of }
+import ./tiles { Tile }
 
 // In millimeters. It's no finer and no longer than an outline's measurements can be.
 pub type Side = F64 where 1.0 <= it <= 1e9, "has to be from 1 to 1,000,000,000 millimeters"
-pub type Percent = Int where 0 <= it <= 100, "has to be from 0 to 100"
 
 pub data Job {
   room: Room,
@@ -25,16 +25,6 @@ pub data Job {
 
 // The spot of the pattern that the room's first corner is put on, before any slide to the start.
 pub type Position = Spot
-
-pub data Piece { region: Region, is_sliver: Bool }
-
-// A piece that's a sliver, and the tile that it's cut from.
-pub data Sliver { tile: Tile, region: Region }
-
-// An obstacle, or a wall that sticks into the room, can cut one tile into several pieces.
-pub type Fit = whole | cut(List<Piece>)
-
-pub data LaidTile { tile: Tile, fit: Fit }
 
 pub type Floor { pub readonly site: Site, pub readonly tiles: List<LaidTile> }
   claim any level: Int {
@@ -76,27 +66,13 @@ pub proof fn arcs_always_continue(floor: Floor, one: Tile, edge: Edge, other: Ti
 
 spec fn Floor.has(self, tile: Tile) -> Bool { @tiles.any(laid => laid.tile == tile) }
 
-// Whether the pieces that are marked as slivers are just those under the job's share of the tile.
-spec fn Job.has_marked_slivers(self, laid: LaidTile, allowance: F64) -> Bool {
-  :cut(pieces) = laid.fit else return true
-  percent = F64(@sliver_percent) - 4.0 * allowance * F64(100 - @sliver_percent)
-  share = polygon.area(shrunk(laid.tile, allowance)) * percent / 100.0
-  every piece in pieces { piece.is_sliver == (piece.region.area() < share) }
-}
-
-spec fn LaidTile.keeps_off_obstacles(self, site: Site) -> Bool {
-  shape = shrunk(@tile, site.allowance)
-  every obstacle in site.obstacles {
-    not obstacle.covers_tile(shape) and (@fit is :cut(_) or not obstacle.cuts_tile(shape))
-  }
-}
-
 // The only reasons not to lay a tile of the pattern: it lies across the wheel's rim, its bounds
 // don't touch the floor, or it has no piece on the floor. Tests check these, since they use
 // floating point.
 spec fn Job.passes_over(self, half: Triangle, level: Int, site: Site) -> Bool {
-  pattern.is_left_out(half, level, patch => site.floor_touches(patch))
-    or any tile: Tile { tile.has_half(half) and @fitted(tile, site) is none }
+  pattern.is_left_out(half, level, patch => site.floor_touches(patch)) or any tile: Tile {
+    tile.has_half(half) and fitted(tile, site, @sliver_percent) is none
+  }
 }
 
 pub fn Job.lay(self, position: Position) -> Floor {
@@ -108,7 +84,9 @@ pub fn Job.lay(self, position: Position) -> Floor {
 
   claim if @start is none { identical(result.site.allowance, 0.0) }
   claim is_slight(result.site.allowance, result.site.outline)
-  claim every laid in result.tiles { @has_marked_slivers(laid, result.site.allowance) }
+  claim every laid in result.tiles {
+    laid.has_marked_slivers(@sliver_percent, result.site.allowance)
+  }
 
   // No tile is laid under an obstacle, and one that an obstacle cuts isn't laid whole.
   claim every laid in result.tiles { laid.keeps_off_obstacles(result.site) }
@@ -121,7 +99,7 @@ pub fn Job.lay(self, position: Position) -> Floor {
   }
 
   site = @site(position)
-  tiles = site.tiles_near().filter_map(tile => @fitted(tile, site))
+  tiles = site.tiles_near().filter_map(tile => fitted(tile, site, @sliver_percent))
   Floor { site, tiles }
 }
 
@@ -190,7 +168,10 @@ pub proof fn obstacles_leave_other_tiles_alone(
   spec (site, bare_site) = (job.lay(position).site, bare.lay(position).site)
   prove identical(site.outline, bare_site.outline)
   is_near_either_way(laid.tile, site, bare_site)
-  prove identical(job.fitted(laid.tile, site), bare.fitted(laid.tile, bare_site))
+  prove identical(
+    fitted(laid.tile, site, job.sliver_percent),
+    fitted(laid.tile, bare_site, bare.sliver_percent),
+  )
 
   lays_what_fits(job, position, laid)
   lays_what_fits(bare, position, laid)
@@ -202,7 +183,7 @@ proof fn lays_what_fits(job: Job, position: Position, laid: LaidTile) {
   spec floor = job.lay(position)
   claim floor.tiles.any(each => identical(each, laid))
     == (floor.site.tiles_near().has(laid.tile)
-      and job.fitted(laid.tile, floor.site) is some(found)
+      and fitted(laid.tile, floor.site, job.sliver_percent) is some(found)
       and identical(found, laid))
 }
 
@@ -260,57 +241,8 @@ fn Job.placed(self, corners: [Corner], position: Position) -> Polygon {
   corners.map(corner => @place(corner, position))
 }
 
-// Returns none for a tile that's outside the room, or under an obstacle.
-fn Job.fitted(self, tile: Tile, site: Site) -> LaidTile? {
-  claim if result is some(laid) {
-    laid.tile == tile and @has_marked_slivers(laid, site.allowance)
-  }
-
-  Site { outline, obstacles, allowance } = site
-  shape = shrunk(tile, allowance)
-
-  // Most tiles are near no obstacle, which takes just one pass to find.
-  first_near = obstacles.find_where(obstacle => obstacle.is_near_tile(shape)) else obstacles.size
-  rest = obstacles[first_near..]
-  if rest.any(obstacle => obstacle.covers_tile(shape)) { return none }
-
-  is_by_obstacle = rest.any(obstacle => obstacle.cuts_tile(shape))
-  if not is_by_obstacle and not polygon.outline_crosses(outline, shape) {
-    is_inside = polygon.contains(outline, middle_of(shape))
-    return if is_inside { LaidTile { tile, fit: :whole } } else { none }
-  }
-
-  holes = rest.filter(obstacle => obstacle.cuts_tile(shape)).map(obstacle => obstacle.outline)
-
-  least_area = polygon.area(shape) * lowered(@sliver_percent, allowance) / 100.0
-  pieces = Region { outline, holes }.pieces_inside(shape)
-    .map(region => Piece { region, is_sliver: region.area() < least_area })
-
-  // A wall that grazes a corner can leave nothing, once it's rounded.
-  if pieces.is_empty() { none } else { LaidTile { tile, fit: :cut(pieces) } }
-}
-
-// Each piece counts, so a tile that's divided may leave several.
-spec fn LaidTile.sliver_count(self) -> Int {
-  match @fit {
-    :whole => 0
-    :cut(pieces) => pieces.count(piece => piece.is_sliver)
-  }
-}
-
 pub spec fn Floor.sliver_count(self) -> Int { @tiles.sum(laid => laid.sliver_count()) }
 pub spec fn Floor.cut_count(self) -> Int { @tiles.count(laid => laid.fit is not :whole) }
-
-spec fn LaidTile.slivers(self) -> [Sliver] {
-  match @fit {
-    :whole => []
-    :cut(pieces) => slivers_among(pieces, @tile)
-  }
-}
-
-spec fn slivers_among(pieces: [Piece], tile: Tile) -> [Sliver] {
-  pieces.filter(piece => piece.is_sliver).map(piece => Sliver { tile, region: piece.region })
-}
 
 pub fn Floor.slivers(self) -> List<Sliver> {
   claim result.size == @sliver_count()

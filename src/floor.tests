@@ -1,17 +1,20 @@
 import math { pi }
+import ./fitting { Piece }
 import ./lattice { golden_ratio }
 import ./pattern { Disc }
+import ./polygon { Region }
 import ./samples { Sample, Star, with_stars }
 import ./search
+import ./tiles { middle_of }
 
 type TestSide = Int where 100 <= it <= 3000
 
 // Whole numbers put corners and edges of the pattern exactly on the walls, so they come up often.
 fn position_of(x: i16, y: i16) -> Position { vec2(F64(x) / 4.0, F64(y) / 4.0) }
 
-fn LaidTile.regions(self) -> List<Region> {
-  match @fit {
-    :whole => [Region { outline: @tile.shape()[..] }]
+fn regions_of(laid: LaidTile) -> List<Region> {
+  match laid.fit {
+    :whole => [Region { outline: laid.tile.shape()[..] }]
     :cut(pieces) => pieces.map(piece => piece.region)
   }
 }
@@ -19,7 +22,7 @@ fn LaidTile.regions(self) -> List<Region> {
 fn Floor.covered_area(self) -> F64 {
   var area = 0.0
   for laid in @tiles {
-    for region in laid.regions() { area += region.area() }
+    for region in regions_of(laid) { area += region.area() }
   }
 
   area
@@ -37,7 +40,7 @@ test "the tiles and pieces add up to the room's area" (
 
 test "a spot in the room is covered once, and one outside isn't" (sample: Sample, x: i16, y: i16) {
   floor = sample.job(300.0).lay(position_of(x, y))
-  regions = floor.tiles.flat_map(laid => laid.regions())
+  regions = floor.tiles.flat_map(laid => regions_of(laid))
   for i in -8..30 {
     for j in -8..30 {
       spot = floor.site.outline[0] + vec2(F64(i) * 0.2513 + 0.0171, F64(j) * 0.2371 + 0.0313)
@@ -69,12 +72,12 @@ test "a share of 0% leaves no sliver in a room that's thinner than rounding" {
 
 test "a thin partition cuts some tiles in two" {
   floor = Sample.partitioned.job(200.0).lay(vec2(3.3, 7.1))
-  expect floor.tiles.any(laid => laid.regions().size == 2)
+  expect floor.tiles.any(laid => regions_of(laid).size == 2)
 }
 
 test "each small piece of a divided tile is a sliver" {
   floor = Job { ..Sample.partitioned.job(200.0), sliver_percent: 100 }.lay(vec2(3.3, 7.1))
-  pieces = floor.tiles.sum(laid => if laid.fit is :whole { 0 } else { laid.regions().size })
+  pieces = floor.tiles.sum(laid => if laid.fit is :whole { 0 } else { regions_of(laid).size })
   expect floor.counts().slivers == pieces and pieces > floor.counts().cut()
 }
 
@@ -189,7 +192,7 @@ test "nothing is laid under an obstacle, and all the rest is covered once" (
     }
   }
 
-  regions = floor.tiles.flat_map(laid => laid.regions())
+  regions = floor.tiles.flat_map(laid => regions_of(laid))
   for spot in spots {
     is_under = floor.site.obstacles.any(obstacle => polygon.contains(obstacle.outline, spot))
     expected = if polygon.contains(floor.site.outline, spot) and not is_under { 1 } else { 0 }
@@ -220,11 +223,11 @@ test "an obstacle changes just the tiles that it takes some of, and by that much
     }
 
     var left = 0.0
-    for region in before.regions() { left += region.area() }
+    for region in regions_of(before) { left += region.area() }
     for part in taken { left -= polygon.area(part) }
     if laid is some(cut) {
       expect cut.fit is :cut(_)
-      for region in cut.regions() { left -= region.area() }
+      for region in regions_of(cut) { left -= region.area() }
     }
 
     expect left.is_near(0.0, 1e-9)
@@ -262,7 +265,7 @@ test "skipping what's under the obstacles changes no tile, nor their order" (
   job = with_stars(each(Sample.rectangle, Sample.island).job(F64(side)), stars)
   floor = job.lay(position_of(x, y))
   every_tile = Site { outline: floor.site.outline }.tiles_near()
-  expect floor.tiles == every_tile.filter_map(tile => job.fitted(tile, floor.site))
+  expect floor.tiles == every_tile.filter_map(tile => fitted(tile, floor.site, job.sliver_percent))
 }
 
 // Returns how far a corner is from another, in half sides. Pattern corners can only be a round
@@ -319,7 +322,7 @@ test "a tile that only touches a wall or an obstacle isn't cut, and leaves no pi
     is_clear =
       corners.all(spot => is_in_box(spot, low, high)) and not reaches_into(corners, near, far)
     expect (laid.fit is :whole) == is_clear
-    expect laid.regions().all(region => polygon.breadth(region.outline) > 1e-9)
+    expect regions_of(laid).all(region => polygon.breadth(region.outline) > 1e-9)
   }
 
   square_millimeters = (5 * (9 + left) - 2 * (7 - gap)) * unit * unit

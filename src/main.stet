@@ -5,7 +5,8 @@
 // the plan can't be written.
 import cli
 import io
-import ./floor { Job, Percent, Side }
+import ./fitting { Percent }
+import ./floor { Job, Side }
 import ./plan
 import ./room { Room }
 import ./search { Tries }

@@ -19,8 +19,21 @@ pub fn Obstacle.new(take outline: Polygon) -> Obstacle {
   Obstacle { outline, low, high }
 }
 
+// What the obstacles do to a tile. If some cut it, these are their outlines.
+pub type Effect = clear | cut_by(List<Polygon>) | covered
+
+pub fn effect_on_tile(obstacles: [Obstacle], shape: [Spot; 4]) -> Effect {
+  // Most tiles are near no obstacle, which takes just one pass to find.
+  first_near = obstacles.find_where(obstacle => obstacle.is_near_tile(shape)) else return :clear
+  rest = obstacles[first_near..]
+  if rest.any(obstacle => obstacle.covers_tile(shape)) { return :covered }
+
+  outlines = rest.filter(obstacle => obstacle.cuts_tile(shape)).map(obstacle => obstacle.outline)
+  if outlines.is_empty() { :clear } else { :cut_by(outlines) }
+}
+
 // Quickly rules out most tiles. No part of one is a whole side from its middle.
-pub fn Obstacle.is_near_tile(self, shape: [Spot; 4]) -> Bool {
+fn Obstacle.is_near_tile(self, shape: [Spot; 4]) -> Bool {
   middle = middle_of(shape)
   @low.x - 1.0 < middle.x < @high.x + 1.0 and @low.y - 1.0 < middle.y < @high.y + 1.0
 }

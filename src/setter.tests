@@ -1,7 +1,8 @@
 // These tests measure the finished plan as the setter would. They know only what he entered and
 // what's on the page, and use none of the floor, the view or the colors that it was drawn from.
 import vectors { vec2 }
-import ./floor { Job, Percent }
+import ./fitting { Percent }
+import ./floor { Job }
 import ./picture { Element, brightness, numbers_in }
 import ./plan
 import ./polygon { Polygon, Region, Spot }
