@@ -1,10 +1,10 @@
 // These tests read the drawing back, to check what the setter really lays from.
 import ./picture
 import ./polygon { Region }
-import ./samples { Sample }
+import ./samples { Sample, nudged, position_of }
 
 fn drawn(sample: Sample, x: i16, y: i16) -> (Floor, Text) {
-  floor = sample.job(250.0).lay(vec2(F64(x) / 7.0 + 0.013, F64(y) / 7.0 + 0.029))
+  floor = sample.job(250.0).lay(nudged(position_of(x, y)))
   (floor, View.fitting(floor, corner: vec2(0.0, 0.0), size: 900.0).draw(floor).xml())
 }
 

@@ -3,14 +3,11 @@ import ./fitting { Piece }
 import ./lattice { golden_ratio }
 import ./pattern { Disc }
 import ./polygon { Region }
-import ./samples { Sample, Star, with_stars }
+import ./samples { Sample, Star, far_spot_of, nudged, position_of, with_stars }
 import ./search
 import ./tiles { middle_of }
 
 type TestSide = Int where 100 <= it <= 3000
-
-// Whole numbers put corners and edges of the pattern exactly on the walls, so they come up often.
-fn position_of(x: i16, y: i16) -> Position { vec2(F64(x) / 4.0, F64(y) / 4.0) }
 
 fn regions_of(laid: LaidTile) -> List<Region> {
   match laid.fit {
@@ -208,7 +205,7 @@ test "an obstacle changes just the tiles that it takes some of, and by that much
   y: i16,
 ) {
   bare = sample.job(F64(side))
-  position = position_of(x, y) + vec2(0.0123, 0.0457)
+  position = nudged(position_of(x, y))
   floor = with_stars(bare, stars).lay(position)
   var after = Map.of(floor.tiles, laid => (laid.tile, laid))
   for before in bare.lay(position).tiles {
@@ -392,7 +389,7 @@ fn check_nearest(spot: Spot, ends: [Point]) {
 }
 
 test "no level edge begins nearer to a spot than the one that's found" (x: i32, y: i32) {
-  spot = vec2(F64(x) / 997.0, F64(y) / 991.0)
+  spot = far_spot_of(x, y)
   check_nearest(spot, left_ends_in(Disc { center: spot, radius: 8.0 }))
 }
 

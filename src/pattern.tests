@@ -1,5 +1,6 @@
 import vectors { vec2 }
 import ./lattice { Point }
+import ./samples { far_spot_of, nudged }
 
 fn tiles_in(region: Disc) -> List<Tile> {
   tiles_over(
@@ -62,7 +63,7 @@ test "a half's bounds hold all of every tile that it leads to" {
 }
 
 test "any spot is under exactly one tile" (x: i32, y: i32) {
-  spot = vec2(F64(x) / 997.0 + 0.0123, F64(y) / 991.0 + 0.0456)
+  spot = nudged(far_spot_of(x, y))
   expect tiles_in(Disc { center: spot, radius: 0.0 }).count(tile => tile.covers(spot)) == 1
 }
 

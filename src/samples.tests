@@ -1,5 +1,7 @@
-// Rooms for the tests of several modules.
-import ./floor { Job, Side }
+// Rooms and positions for the tests of several modules.
+import vectors { vec2 }
+import ./floor { Job, Position, Side }
+import ./polygon { Spot }
 import ./room { Corner, Room }
 
 pub table Sample | square_meters: F64 | outline: Str {
@@ -70,3 +72,14 @@ pub fn with_start(job: Job, right: Across, up: Up) -> Job {
     return Job { ..job, start }
   }
 }
+
+// Makes a position of two drawn numbers. Whole numbers put corners and edges of the pattern exactly
+// on the walls, and going by quarters makes them come up often.
+pub fn position_of(x: i16, y: i16) -> Position { vec2(F64(x) / 4.0, F64(y) / 4.0) }
+
+// Makes a spot that's up to two million sides out. The divisors are prime, so it's seldom round.
+pub fn far_spot_of(x: i32, y: i32) -> Spot { vec2(F64(x) / 997.0, F64(y) / 991.0) }
+
+// Moves a spot off the round numbers, to where nothing meets exactly, as in a search. A test has to
+// use this if its own measuring can't judge a tie, such as a spot that's on a tile's edge.
+pub fn nudged(spot: Spot) -> Spot { spot + vec2(0.0123, 0.0457) }

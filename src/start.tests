@@ -1,11 +1,11 @@
 import vectors { vec2 }
 import ./room { Corner, Room }
 import ./search
-import ./samples { Across, Sample, Up, with_start }
+import ./samples { Across, Sample, Up, nudged, position_of, with_start }
 
 test "measuring from the first corner finds a tile's edge along the x axis" (x: i16, y: i16) {
   job = each(Sample.rectangle, Sample.ell, Sample.triangle).job(150.0)
-  position = vec2(F64(x) / 7.0, F64(y) / 7.0)
+  position = each(position_of(x, y), nudged(position_of(x, y)))
   floor = job.lay(position)
   start = find(job, floor) else panic("these rooms are large enough")
   offset = (start.spot - position).scale(150.0)
@@ -96,7 +96,7 @@ test "the directions lead to the nearest end that --start would accept" (
 ) {
   room = Room.read(each(Tiny.all).outline)
   job = Job { room, side: F64(side) / 10.0, sliver_percent: 20 }
-  floor = job.lay(vec2(F64(x) / 7.0 + 0.0123, F64(y) / 7.0 + 0.0457))
+  floor = job.lay(nudged(position_of(x, y)))
   (o, middle) = (room.corners[0], polygon.middle(floor.site.outline))
   usable = left_ends(floor).filter_map(end => {
     offset = (end - floor.site.outline[0]).scale(job.side)
@@ -122,7 +122,7 @@ test "the whole room slides the shortest way that puts a level edge at the chose
 ) {
   free = sample.job(300.0)
   job = with_start(free, right, up)
-  position = vec2(F64(x) / 7.0, F64(y) / 7.0)
+  position = each(position_of(x, y), nudged(position_of(x, y)))
   (before, after) = (free.lay(position), job.lay(position))
   slide = after.site.outline[0] - position
   for i, border in after.site.region().borders() {
