@@ -1,6 +1,7 @@
 import math { pi }
 import ./fitting { Piece }
 import ./lattice { golden_ratio }
+import ./measures { tiles_in, twice_the_area }
 import ./pattern { Disc }
 import ./polygon { Region }
 import ./samples { Sample, Star, far_spot_of, nudged, position_of, with_stars }
@@ -112,9 +113,8 @@ test "any spiky room is filled exactly, by tiles that match" (radii: [Radius; 11
     }
   }
 
-  twice_the_area =
-    Room(corners).walls().sum(wall => wall.from.x * wall.to.y - wall.to.x * wall.from.y)
-  expect (2.0 * floor.covered_area() * 200.0 * 200.0).is_near(F64(twice_the_area), 0.01)
+  twice = twice_the_area(Room(corners).corners)
+  expect (2.0 * floor.covered_area() * 200.0 * 200.0).is_near(F64(twice), 0.01)
 }
 
 // The pattern's middle is at (0, 0) in this room, and a thick tile runs from there to (-162, 0).
@@ -153,13 +153,6 @@ test "a tile that two obstacles cut is one cut tile" {
     == [[2]]
 }
 
-fn twice_the_area(corners: [Corner]) -> Int {
-  List
-    .filled_by(corners.size, i => (corners[i], corners[(i + 1) % corners.size]))
-    .sum(((from, to)) => from.x * to.y - to.x * from.y)
-    .abs()
-}
-
 type Holder = Sample where it is :rectangle | :partitioned
 
 test "nothing is laid under an obstacle, and all the rest is covered once" (
@@ -171,7 +164,7 @@ test "nothing is laid under an obstacle, and all the rest is covered once" (
 ) {
   job = with_stars(sample.job(F64(side)), stars)
   floor = job.lay(position_of(x, y))
-  twice = twice_the_area(job.room.corners) - job.room.obstacles.sum(each => twice_the_area(each))
+  twice = twice_the_area(job.room.corners) + job.room.obstacles.sum(each => twice_the_area(each))
   expect (2.0 * floor.covered_area() * F64(side * side)).is_near(F64(twice), 0.01)
 
   // Each obstacle is probed on both sides of each side, however small it is.
@@ -371,12 +364,7 @@ test "the smallest room that has a start is laid, even in the largest tiles" (se
 
 // The corners that have another of the same tile one side to their right.
 fn left_ends_in(region: Disc) -> List<Point> {
-  near = pattern.tiles_over(
-    region.center.length() + region.radius,
-    disc => (disc.center - region.center).length() <= disc.radius + region.radius,
-  )
-
-  near.flat_map(tile => {
+  tiles_in(region).flat_map(tile => {
     corners = tile.corners()
     corners.filter(corner => corners.has(corner.plus(lattice.step(0))))
   })

@@ -1,13 +1,7 @@
 import vectors { vec2 }
 import ./lattice { Point }
+import ./measures { tiles_in }
 import ./samples { far_spot_of, nudged }
-
-fn tiles_in(region: Disc) -> List<Tile> {
-  tiles_over(
-    region.center.length() + region.radius,
-    disc => (disc.center - region.center).length() <= disc.radius + region.radius,
-  )
-}
 
 fn Disc.holds(self, point: Point) -> Bool { (point.place() - @center).length() <= @radius }
 

@@ -1,3 +1,5 @@
+import ./measures { twice_the_area }
+
 fn corners_of(outline: Str) -> Text {
   Room.read(outline).corners.map(corner => "{corner.x},{corner.y}").join(" ")
 }
@@ -74,7 +76,7 @@ test "any room that's accepted goes counterclockwise around some area" (
   points: List<(Small, Small)>,
 ) {
   room = Room(points.first_items(6).map(((x, y)) => Corner { x, y })) catch _ { return }
-  expect room.walls().sum(wall => wall.from.x * wall.to.y - wall.to.x * wall.from.y) > 0
+  expect twice_the_area(room.corners) > 0
 }
 
 // The slow way: neighbors may share only the corner between them, and other walls nothing.
