@@ -4,13 +4,13 @@ import ./allowance { allowance_for, is_slight, shrunk }
 import ./exact { Place }
 import ./fitting { LaidTile, Percent, Sliver, fitted, slivers_among }
 import ./halves { Edge, Kind }
-import ./lattice { Point }
 import ./obstacle { Obstacle }
 import ./pattern
 import ./penrose { Border, Triangle }
 import ./polygon { Polygon, Spot }
 import ./room { Corner, Room }
 import ./site { Site }
+import ./slide
 import ./tiles { Tile }
 
 // In millimeters. It's no finer and no longer than an outline's measurements can be.
@@ -203,27 +203,7 @@ fn Job.slid(self, position: Position) -> Position {
   claim if @start is none { identical(result, position) }
 
   start = @start else return position
-  spot = @place(start, position)
-  position + (nearest_left_end(spot).place() - spot)
-}
-
-// Returns the nearest left end of a tile's edge that's parallel to the x axis.
-fn nearest_left_end(spot: Spot) -> Point {
-  claim any tile: Tile {
-    tile.has_edge_right_from(result) and any level: Int { tile.is_in_level(level) }
-  }
-
-  var radius = 1.0
-  loop {
-    (up, down) = (vec2(radius, radius), vec2(radius, -radius))
-    near = Site { outline: [spot - up, spot + down, spot + up, spot - down] }.tiles_near()
-    ends = near.flat_map(tile => tile.edges().filter_map(edge => edge.left_end()))
-    nearest = ends.min_by(end => (end.place() - spot).length())
-
-    // Beyond the radius, a tile that wasn't found might have a nearer one.
-    if nearest is some(end) and (end.place() - spot).length() <= radius { return end }
-    radius *= 2.0
-  }
+  position + slide.shortest_from(@place(start, position))
 }
 
 // Returns how far a point is from the room's first corner, in millimeters.

@@ -1,10 +1,9 @@
 import math { pi }
 import ./fitting { Piece }
-import ./lattice { golden_ratio }
-import ./measures { tiles_in, twice_the_area }
-import ./pattern { Disc }
+import ./lattice { Point, golden_ratio }
+import ./measures { twice_the_area }
 import ./polygon { Region }
-import ./samples { Sample, Star, far_spot_of, nudged, position_of, with_stars }
+import ./samples { Sample, Star, nudged, position_of, with_stars }
 import ./search
 import ./tiles { middle_of }
 
@@ -360,31 +359,4 @@ test "the smallest room that has a start is laid, even in the largest tiles" (se
   job = Job { room, side: 1e9, sliver_percent: 20, start: Corner { x: 1, y: 1 } }
   floor = job.lay(search.positions(seed, 1)[0])
   expect floor.tiles.size >= 3 and floor.counts().slivers == floor.tiles.size
-}
-
-// The corners that have another of the same tile one side to their right.
-fn left_ends_in(region: Disc) -> List<Point> {
-  tiles_in(region).flat_map(tile => {
-    corners = tile.corners()
-    corners.filter(corner => corners.has(corner.plus(lattice.step(0))))
-  })
-}
-
-fn check_nearest(spot: Spot, ends: [Point]) {
-  found = nearest_left_end(spot)
-  expect ends.has(found)
-  expect ends.all(end => (end.place() - spot).length() >= (found.place() - spot).length())
-}
-
-test "no level edge begins nearer to a spot than the one that's found" (x: i32, y: i32) {
-  spot = far_spot_of(x, y)
-  check_nearest(spot, left_ends_in(Disc { center: spot, radius: 8.0 }))
-}
-
-// The middle has ties, and the smallest wheel ends a little way out from it.
-test "the nearest level edge is found all around the pattern's middle" {
-  ends = left_ends_in(Disc { center: vec2(0.0, 0.0), radius: 16.0 })
-  for x in -16..=16 {
-    for y in -16..=16 { check_nearest(vec2(F64(x), F64(y)).scale(0.5), ends) }
-  }
 }
