@@ -1,10 +1,11 @@
 // These tests read the drawing back, to check what the setter really lays from.
+import ./floor { lay }
 import ./picture
 import ./polygon { Region }
 import ./samples { Sample, nudged, position_of }
 
 fn drawn(sample: Sample, x: i16, y: i16) -> (Floor, Text) {
-  floor = sample.job(250.0).lay(nudged(position_of(x, y)))
+  floor = lay(sample.job(250.0), nudged(position_of(x, y)))
   (floor, View.fitting(floor, corner: vec2(0.0, 0.0), size: 900.0).draw(floor).xml())
 }
 

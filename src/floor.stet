@@ -1,30 +1,13 @@
 // The pattern laid in a room at one position, with its tiles cut to the walls and obstacles.
-import vectors { vec2 }
-import ./allowance { allowance_for, is_slight, shrunk }
+import ./allowance { is_slight, shrunk }
 import ./exact { Place }
-import ./fitting { LaidTile, Percent, Sliver, fitted, slivers_among }
+import ./fitting { LaidTile, Sliver, fitted, slivers_among }
 import ./halves { Edge, Kind }
-import ./obstacle { Obstacle }
+import ./job { Job, Position }
 import ./pattern
 import ./penrose { Border, Triangle }
-import ./polygon { Polygon, Spot }
-import ./room { Corner, Room }
 import ./site { Site }
-import ./slide
 import ./tiles { Tile }
-
-// In millimeters. It's no finer and no longer than an outline's measurements can be.
-pub type Side = F64 where 1.0 <= it <= 1e9, "has to be from 1 to 1,000,000,000 millimeters"
-
-pub data Job {
-  room: Room,
-  side: Side,
-  sliver_percent: Percent,  // a piece with less than this much of its tile is a sliver
-  start: Corner? = none,    // where A has to be, which is strictly on the floor
-}
-
-// The spot of the pattern that the room's first corner is put on, before any slide to the start.
-pub type Position = Spot
 
 pub type Floor { pub readonly site: Site, pub readonly tiles: List<LaidTile> }
   claim any level: Int {
@@ -69,59 +52,51 @@ spec fn Floor.has(self, tile: Tile) -> Bool { @tiles.any(laid => laid.tile == ti
 // The only reasons not to lay a tile of the pattern: it lies across the wheel's rim, its bounds
 // don't touch the floor, or it has no piece on the floor. Tests check these, since they use
 // floating point.
-spec fn Job.passes_over(self, half: Triangle, level: Int, site: Site) -> Bool {
+spec fn is_passed_over(job: Job, half: Triangle, level: Int, site: Site) -> Bool {
   pattern.is_left_out(half, level, patch => site.floor_touches(patch)) or any tile: Tile {
-    tile.has_half(half) and fitted(tile, site, @sliver_percent) is none
+    tile.has_half(half) and fitted(tile, site, job.sliver_percent) is none
   }
 }
 
-pub fn Job.lay(self, position: Position) -> Floor {
+pub fn lay(job: Job, position: Position) -> Floor {
   spec level = result.site.level()
   claim every laid in result.tiles { laid.tile.is_in_level(level) }
   claim every half in penrose.level(level) {
-    result.tiles.any(laid => laid.tile.has_half(half)) or @passes_over(half, level, result.site)
+    result.tiles.any(laid => laid.tile.has_half(half))
+      or is_passed_over(job, half, level, result.site)
   }
 
-  claim if @start is none { identical(result.site.allowance, 0.0) }
+  claim if job.start is none { identical(result.site.allowance, 0.0) }
   claim is_slight(result.site.allowance, result.site.outline)
   claim every laid in result.tiles {
-    laid.has_marked_slivers(@sliver_percent, result.site.allowance)
+    laid.has_marked_slivers(job.sliver_percent, result.site.allowance)
   }
 
   // No tile is laid under an obstacle, and one that an obstacle cuts isn't laid whole.
   claim every laid in result.tiles { laid.keeps_off_obstacles(result.site) }
   claim every laid in result.tiles { not result.site.is_in_covered_patch(laid.tile) }
-  claim result.site.obstacles.size == @room.obstacles.size
+  claim result.site.obstacles.size == job.room.obstacles.size
 
   // The setter isn't told to cut a tile of which nothing is laid.
   claim every laid in result.tiles {
     if laid.fit is :cut(pieces) { not pieces.is_empty() }
   }
 
-  site = @site(position)
-  tiles = site.tiles_near().filter_map(tile => fitted(tile, site, @sliver_percent))
+  site = job.site(position)
+  tiles = site.tiles_near().filter_map(tile => fitted(tile, site, job.sliver_percent))
   Floor { site, tiles }
-}
-
-// Puts the room on the pattern at this position, and then slides it to any chosen start.
-fn Job.site(self, position: Position) -> Site {
-  first = @slid(position)
-  outline = @placed(@room.corners, first)
-  obstacles = @room.obstacles.map(corners => Obstacle(@placed(corners, first)))
-  allowance = if @start is none { 0.0 } else { allowance_for(outline) }
-  Site { outline, obstacles, allowance }
 }
 
 // Across each edge of a laid tile is another that matches it, unless the floor ends there.
 pub proof fn leaves_no_gap(job: Job, position: Position, floor: Floor, tile: Tile, border: Border) {
-  require job.lay(position) returns _, identical(floor, job.lay(position))
+  require lay(job, position) returns _, identical(floor, lay(job, position))
   require floor.has(tile), tile.borders().has(border)
 
   spec level = floor.site.level()
   claim floor.tiles.any(other => other.tile.borders().has(border.facing()))
     or penrose.rim(level).has(border)
     or penrose.level(level)
-      .any(half => half.has(border.facing()) and job.passes_over(half, level, floor.site))
+      .any(half => half.has(border.facing()) and is_passed_over(job, half, level, floor.site))
 
   tiles.has_halves_around_it(level, tile)
   if penrose.level(level).first_where(each => each.has(border.facing())) is some(half) {
@@ -135,11 +110,12 @@ pub proof fn leaves_no_gap(job: Job, position: Position, floor: Floor, tile: Til
 
 // This is one case of a claim on `lay`, which is much quicker to prove apart from the borders.
 proof fn has_or_passes_over(job: Job, position: Position, floor: Floor, half: Triangle) {
-  require job.lay(position) returns _, identical(floor, job.lay(position))
+  require lay(job, position) returns _, identical(floor, lay(job, position))
 
   spec level = floor.site.level()
   claim if penrose.level(level).has(half) {
-    floor.tiles.any(laid => laid.tile.has_half(half)) or job.passes_over(half, level, floor.site)
+    floor.tiles.any(laid => laid.tile.has_half(half))
+      or is_passed_over(job, half, level, floor.site)
   }
 }
 
@@ -154,18 +130,18 @@ pub proof fn obstacles_leave_other_tiles_alone(
   require job.room.corners == bare.room.corners, bare.room.obstacles.is_empty()
   require identical(job.side, bare.side), job.sliver_percent == bare.sliver_percent
   require job.start == bare.start
-  require job.lay(position) returns _, bare.lay(position) returns _
-  require every obstacle in job.lay(position).site.obstacles {
-    shape = shrunk(laid.tile, job.lay(position).site.allowance)
+  require lay(job, position) returns _, lay(bare, position) returns _
+  require every obstacle in lay(job, position).site.obstacles {
+    shape = shrunk(laid.tile, lay(job, position).site.allowance)
     not obstacle.cuts_tile(shape) and not obstacle.covers_tile(shape)
   }
 
-  require not job.lay(position).site.is_in_covered_patch(laid.tile)
+  require not lay(job, position).site.is_in_covered_patch(laid.tile)
 
-  claim job.lay(position).tiles.any(each => identical(each, laid))
-    == bare.lay(position).tiles.any(each => identical(each, laid))
+  claim lay(job, position).tiles.any(each => identical(each, laid))
+    == lay(bare, position).tiles.any(each => identical(each, laid))
 
-  spec (site, bare_site) = (job.lay(position).site, bare.lay(position).site)
+  spec (site, bare_site) = (lay(job, position).site, lay(bare, position).site)
   prove identical(site.outline, bare_site.outline)
   is_near_either_way(laid.tile, site, bare_site)
   prove identical(
@@ -178,9 +154,9 @@ pub proof fn obstacles_leave_other_tiles_alone(
 }
 
 proof fn lays_what_fits(job: Job, position: Position, laid: LaidTile) {
-  require job.lay(position) returns _
+  require lay(job, position) returns _
 
-  spec floor = job.lay(position)
+  spec floor = lay(job, position)
   claim floor.tiles.any(each => identical(each, laid))
     == (floor.site.tiles_near().has(laid.tile)
       and fitted(laid.tile, floor.site, job.sliver_percent) is some(found)
@@ -196,29 +172,6 @@ proof fn is_near_either_way(tile: Tile, site: Site, bare: Site) {
 
   prove pattern.refuses(tile, site.level(), patch => site.floor_touches(patch))
     == pattern.refuses(tile, site.level(), patch => bare.floor_touches(patch))
-}
-
-// Slides the shortest way that brings the left end of a level edge onto the start, if there is one.
-fn Job.slid(self, position: Position) -> Position {
-  claim if @start is none { identical(result, position) }
-
-  start = @start else return position
-  position + slide.shortest_from(@place(start, position))
-}
-
-// Returns how far a point is from the room's first corner, in millimeters.
-fn Job.offset(self, point: Corner) -> Spot {
-  first = @room.corners[0]
-  vec2(F64(point.x - first.x), F64(point.y - first.y))
-}
-
-// Returns where a point is in the pattern, given where the room's first corner is.
-pub fn Job.place(self, point: Corner, first: Spot) -> Spot {
-  first + @offset(point).scale(1.0 / @side)
-}
-
-fn Job.placed(self, corners: [Corner], position: Position) -> Polygon {
-  corners.map(corner => @place(corner, position))
 }
 
 pub spec fn Floor.sliver_count(self) -> Int { @tiles.sum(laid => laid.sliver_count()) }

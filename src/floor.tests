@@ -1,8 +1,10 @@
 import math { pi }
-import ./fitting { Piece }
+import vectors { vec2 }
+import ./fitting { Percent, Piece }
 import ./lattice { Point, golden_ratio }
 import ./measures { twice_the_area }
-import ./polygon { Region }
+import ./polygon { Region, Spot }
+import ./room { Corner, Room }
 import ./samples { Sample, Star, nudged, position_of, with_stars }
 import ./search
 import ./tiles { middle_of }
@@ -31,12 +33,12 @@ test "the tiles and pieces add up to the room's area" (
   x: i16,
   y: i16,
 ) {
-  area = sample.job(F64(side)).lay(position_of(x, y)).covered_area()
+  area = lay(sample.job(F64(side)), position_of(x, y)).covered_area()
   expect (area * F64(side * side) / 1e6).is_near(sample.square_meters, 1e-9)
 }
 
 test "a spot in the room is covered once, and one outside isn't" (sample: Sample, x: i16, y: i16) {
-  floor = sample.job(300.0).lay(position_of(x, y))
+  floor = lay(sample.job(300.0), position_of(x, y))
   regions = floor.tiles.flat_map(laid => regions_of(laid))
   for i in -8..30 {
     for j in -8..30 {
@@ -49,7 +51,7 @@ test "a spot in the room is covered once, and one outside isn't" (sample: Sample
 
 test "a sliver is a piece with less than the given share of its tile" (percent: Percent) {
   job = Job { ..Sample.partitioned.job(200.0), sliver_percent: percent }
-  floor = job.lay(vec2(3.3, 7.1))
+  floor = lay(job, vec2(3.3, 7.1))
   var slivers = 0
   for laid in floor.tiles {
     full = if laid.tile.kind() == :thick { 0.9510565163 } else { 0.5877852523 }
@@ -64,29 +66,29 @@ test "a sliver is a piece with less than the given share of its tile" (percent: 
 test "a share of 0% leaves no sliver in a room that's thinner than rounding" {
   room = Room.read("-1000000000 -1000000000\n1000000000 999999999\n999999999 999999998")
   job = Job { room, side: 1e9, sliver_percent: 0 }
-  expect job.lay(vec2(3.3, 7.1).scale(F64(each(1..10)))).counts().slivers == 0
+  expect lay(job, vec2(3.3, 7.1).scale(F64(each(1..10)))).counts().slivers == 0
 }
 
 test "a thin partition cuts some tiles in two" {
-  floor = Sample.partitioned.job(200.0).lay(vec2(3.3, 7.1))
+  floor = lay(Sample.partitioned.job(200.0), vec2(3.3, 7.1))
   expect floor.tiles.any(laid => regions_of(laid).size == 2)
 }
 
 test "each small piece of a divided tile is a sliver" {
-  floor = Job { ..Sample.partitioned.job(200.0), sliver_percent: 100 }.lay(vec2(3.3, 7.1))
+  floor = lay(Job { ..Sample.partitioned.job(200.0), sliver_percent: 100 }, vec2(3.3, 7.1))
   pieces = floor.tiles.sum(laid => if laid.fit is :whole { 0 } else { regions_of(laid).size })
   expect floor.counts().slivers == pieces and pieces > floor.counts().cut()
 }
 
 test "a room inside one tile takes one cut tile" {
-  counts = Sample.speck.job(each(500.0, 1e9)).lay(vec2(3.3, 7.1)).counts()
+  counts = lay(Sample.speck.job(each(500.0, 1e9)), vec2(3.3, 7.1)).counts()
   expect (counts.whole(), counts.cut(), counts.slivers) == (0, 1, 1)
 }
 
 // Five thick tiles meet at the pattern's middle. Their tips are 1.618 from it.
 test "a square around the middle star holds it whole" {
   room = Room.read("0 0\n330 0\n330 330\n0 330")
-  counts = Job { room, side: 100.0, sliver_percent: 20 }.lay(vec2(-1.65, -1.65)).counts()
+  counts = lay(Job { room, side: 100.0, sliver_percent: 20 }, vec2(-1.65, -1.65)).counts()
   expect counts.thick.whole == 5
 }
 
@@ -101,7 +103,7 @@ test "any spiky room is filled exactly, by tiles that match" (radii: [Radius; 11
     }
   })
 
-  floor = Job { room: Room(corners), side: 200.0, sliver_percent: 20 }.lay(position_of(x, y))
+  floor = lay(Job { room: Room(corners), side: 200.0, sliver_percent: 20 }, position_of(x, y))
   edges = Set.of(floor.tiles.flat_map(laid => laid.tile.edges().map(edge => edge)))
   expect edges.size == 4 * floor.tiles.size
   for edge in edges {
@@ -122,7 +124,7 @@ fn around_the_star(obstacle: Str) -> Floor {
     panic("it's a room: {e}")
   }
 
-  Job { room, side: 100.0, sliver_percent: 20 }.lay(vec2(-5.0, -5.0))
+  lay(Job { room, side: 100.0, sliver_percent: 20 }, vec2(-5.0, -5.0))
 }
 
 // Returns the pieces of the cut tiles that are away from the walls.
@@ -162,7 +164,7 @@ test "nothing is laid under an obstacle, and all the rest is covered once" (
   y: i16,
 ) {
   job = with_stars(sample.job(F64(side)), stars)
-  floor = job.lay(position_of(x, y))
+  floor = lay(job, position_of(x, y))
   twice = twice_the_area(job.room.corners) + job.room.obstacles.sum(each => twice_the_area(each))
   expect (2.0 * floor.covered_area() * F64(side * side)).is_near(F64(twice), 0.01)
 
@@ -198,9 +200,9 @@ test "an obstacle changes just the tiles that it takes some of, and by that much
 ) {
   bare = sample.job(F64(side))
   position = nudged(position_of(x, y))
-  floor = with_stars(bare, stars).lay(position)
+  floor = lay(with_stars(bare, stars), position)
   var after = Map.of(floor.tiles, laid => (laid.tile, laid))
-  for before in bare.lay(position).tiles {
+  for before in lay(bare, position).tiles {
     taken = floor.site.obstacles.flat_map(each => {
       polygon.pieces_inside(each.outline.reversed(), before.tile.shape())
     })
@@ -235,7 +237,7 @@ test "every tile that's worked out is on the floor or within ten sides of it" (
   y: i16,
 ) {
   sample = each(Sample.rectangle, Sample.island)
-  floor = with_stars(sample.job(F64(side)), stars).lay(position_of(x, y))
+  floor = lay(with_stars(sample.job(F64(side)), stars), position_of(x, y))
   (region, borders) = (floor.site.region(), floor.site.region().borders())
   for tile in floor.site.tiles_near() {
     middle = middle_of(tile.shape())
@@ -252,7 +254,7 @@ test "skipping what's under the obstacles changes no tile, nor their order" (
   y: i16,
 ) {
   job = with_stars(each(Sample.rectangle, Sample.island).job(F64(side)), stars)
-  floor = job.lay(position_of(x, y))
+  floor = lay(job, position_of(x, y))
   every_tile = Site { outline: floor.site.outline }.tiles_near()
   expect floor.tiles == every_tile.filter_map(tile => fitted(tile, floor.site, job.sliver_percent))
 }
@@ -302,7 +304,7 @@ test "a tile that only touches a wall or an obstacle isn't cut, and leaves no pi
   ])
   start = Corner { x: 0, y: 0 }
   job = Job { room, side, sliver_percent: 20, start }
-  floor = job.lay(position_of(x, y))
+  floor = lay(job, position_of(x, y))
   a = floor.corner_at(job.place(start, floor.site.outline[0]))
   for laid in floor.tiles {
     corners = laid.tile.corners().map(corner => half_sides_between(a, corner))
@@ -334,7 +336,7 @@ test "exactly half a tile isn't under 50% of it, but it's under 51%" {
   job = Job { ..Sample.rectangle.job(200.0), sliver_percent: percent, start }
   var halves = 0
   for position in search.positions(1, 400) {
-    for laid in job.lay(position).tiles {
+    for laid in lay(job, position).tiles {
       :cut(pieces) = laid.fit else continue
       if not pieces[0].region.area().is_near(polygon.area(laid.tile.shape()) / 2.0, 1e-9) {
         continue
@@ -351,12 +353,12 @@ test "exactly half a tile isn't under 50% of it, but it's under 51%" {
 // The claim on the allowance goes by how far the room is from the pattern's middle.
 test "an ordinary room's allowance is under a 10-billionth of a side" (seed: Int, side: TestSide) {
   job = Job { ..Sample.island.job(F64(side)), start: Corner { x: 100, y: 700 } }
-  expect 0.0 < job.lay(search.positions(seed, 1)[0]).site.allowance < 1e-10
+  expect 0.0 < lay(job, search.positions(seed, 1)[0]).site.allowance < 1e-10
 }
 
 test "the smallest room that has a start is laid, even in the largest tiles" (seed: Int) {
   room = Room.read("0 0\n2 0\n2 2\n0 2")
   job = Job { room, side: 1e9, sliver_percent: 20, start: Corner { x: 1, y: 1 } }
-  floor = job.lay(search.positions(seed, 1)[0])
+  floor = lay(job, search.positions(seed, 1)[0])
   expect floor.tiles.size >= 3 and floor.counts().slivers == floor.tiles.size
 }

@@ -6,7 +6,7 @@
 import cli
 import io
 import ./fitting { Percent }
-import ./floor { Job, Side }
+import ./job { Job, Side }
 import ./plan
 import ./room { Room }
 import ./search { Tries }

@@ -2,8 +2,9 @@
 import markup
 import vectors { vec2 }
 import ./drawing { View, fill, ink, obstacle_fill, sliver_fill }
-import ./floor { Counts, Floor, Job, TileCount }
+import ./floor { Counts, Floor, TileCount }
 import ./halves { Kind }
+import ./job { Job }
 import ./polygon { Spot }
 import ./room { Wall }
 import ./search { Choice }

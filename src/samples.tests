@@ -1,6 +1,6 @@
 // Rooms and positions for the tests of several modules.
 import vectors { vec2 }
-import ./floor { Job, Position, Side }
+import ./job { Job, Position, Side }
 import ./polygon { Spot }
 import ./room { Corner, Room }
 

@@ -2,7 +2,8 @@
 import parallel
 import random
 import vectors { vec2 }
-import ./floor { Floor, Job, Position }
+import ./floor { Floor, lay }
+import ./job { Job, Position }
 
 pub type Tries = Int where 1 <= it <= 1_000_000, "has to be from 1 to 1,000,000"
 
@@ -28,7 +29,7 @@ pub fn positions(seed: Int, tries: Tries) -> List<Position> {
 pub data Score { slivers: Int, cuts: Int }
 
 fn score(job: Job, position: Position) -> Score {
-  counts = job.lay(position).counts()
+  counts = lay(job, position).counts()
   Score { slivers: counts.slivers, cuts: counts.cut() }
 }
 
@@ -63,20 +64,22 @@ pub fn choose(job: Job, candidates: [Position]) -> Choice {
   require not candidates.is_empty()
 
   claim 0 <= result.winner < candidates.size
-  claim identical(result.floor, job.lay(candidates[result.winner]))
+  claim identical(result.floor, lay(job, candidates[result.winner]))
 
   // No position lays a better floor, and each that was tried earlier lays a worse one.
-  claim every position in candidates { not is_better(job.lay(position), result.floor) }
-  claim every position in candidates[..result.winner] { is_better(result.floor, job.lay(position)) }
+  claim every position in candidates { not is_better(lay(job, position), result.floor) }
+  claim every position in candidates[..result.winner] {
+    is_better(result.floor, lay(job, position))
+  }
 
   claim result.scores.size == candidates.size
   claim every i, position in candidates {
-    laid = job.lay(position)
+    laid = lay(job, position)
     result.scores[i].slivers == laid.sliver_count() and result.scores[i].cuts == laid.cut_count()
   }
 
   // Only the scores are kept, since all of the floors at once could fill the memory.
   scores = parallel.map(candidates, position => score(job, position))
   winner = winner_of(scores)
-  Choice { floor: job.lay(candidates[winner]), winner, scores }
+  Choice { floor: lay(job, candidates[winner]), winner, scores }
 }

@@ -24,7 +24,7 @@ test "no position lays a better floor than the winner" (sample: Sample, seed: In
   candidates = positions(seed, 6)
   best = choose(job, candidates).floor.counts()
   for position in candidates {
-    other = job.lay(position).counts()
+    other = lay(job, position).counts()
     expect best.slivers <= other.slivers
     if best.slivers == other.slivers { expect best.cut() <= other.cut() }
   }
@@ -35,7 +35,7 @@ test "no position is better with the obstacles in place" (stars: [Star; 4], seed
   candidates = positions(seed, 6)
   best = choose(job, candidates).floor.counts()
   for position in candidates {
-    other = job.lay(position).counts()
+    other = lay(job, position).counts()
     expect (best.slivers, best.cut()) <= (other.slivers, other.cut())
   }
 }
@@ -45,7 +45,7 @@ test "positions are compared once they've slid to the start" (right: Across, up:
   candidates = positions(seed, 6)
   best = choose(job, candidates).floor.counts()
   for position in candidates {
-    other = job.lay(job.lay(position).site.outline[0]).counts()
+    other = lay(job, lay(job, position).site.outline[0]).counts()
     expect (best.slivers, best.cut()) <= (other.slivers, other.cut())
   }
 }

@@ -2,7 +2,7 @@
 // what's on the page, and use none of the floor, the view or the colors that it was drawn from.
 import vectors { vec2 }
 import ./fitting { Percent }
-import ./floor { Job }
+import ./job { Job }
 import ./picture { Element, brightness, numbers_in }
 import ./plan
 import ./polygon { Polygon, Region, Spot }

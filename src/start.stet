@@ -1,5 +1,6 @@
 // Where the setter begins, so that the pattern lands in the position that was chosen.
-import ./floor { Floor, Job }
+import ./floor { Floor }
+import ./job { Job }
 import ./polygon { Spot }
 import ./room { Corner, Millimeters, OffFloor, Room }
 

@@ -1,4 +1,5 @@
 import vectors { vec2 }
+import ./floor { lay }
 import ./room { Corner, Room }
 import ./search
 import ./samples { Across, Sample, Up, nudged, position_of, with_start }
@@ -6,7 +7,7 @@ import ./samples { Across, Sample, Up, nudged, position_of, with_start }
 test "measuring from the first corner finds a tile's edge along the x axis" (x: i16, y: i16) {
   job = each(Sample.rectangle, Sample.ell, Sample.triangle).job(150.0)
   position = each(position_of(x, y), nudged(position_of(x, y)))
-  floor = job.lay(position)
+  floor = lay(job, position)
   start = find(job, floor) else panic("these rooms are large enough")
   offset = (start.spot - position).scale(150.0)
   expect (vec2(F64(start.right), F64(start.up)) - offset).max_abs_component() <= 0.5
@@ -27,13 +28,13 @@ test "the directions say which way to measure" {
 
 test "a room inside one tile has no starting point" {
   job = Sample.speck.job(500.0)
-  expect find(job, job.lay(vec2(3.3, 7.1))) is none
+  expect find(job, lay(job, vec2(3.3, 7.1))) is none
 }
 
 test "a floor that's only a narrow rim around an obstacle has no starting point" {
   room = Room.read("0 0\n900 0\n900 900\n0 900\nobstacle\n1 1\n899 1\n899 899\n1 899")
   job = Job { room, side: 200.0, sliver_percent: 20 }
-  expect find(job, job.lay(vec2(3.3, 7.1))) is none
+  expect find(job, lay(job, vec2(3.3, 7.1))) is none
 }
 
 test "a chosen start is measured exactly, and a distance of nothing is right or up" {
@@ -47,7 +48,7 @@ test "a chosen start is measured exactly, and a distance of nothing is right or 
 
   job = Job { room, side: each(152.4, 1e9), sliver_percent: 20, start: Corner { x, y } }
   for position in search.positions(1, 8) {
-    expect find(job, job.lay(position))?.directions(job)
+    expect find(job, lay(job, position))?.directions(job)
       == "Start at A, {words} from O, the corner at (70, 80)."
   }
 }
@@ -96,7 +97,7 @@ test "the directions lead to the nearest end that --start would accept" (
 ) {
   room = Room.read(each(Tiny.all).outline)
   job = Job { room, side: F64(side) / 10.0, sliver_percent: 20 }
-  floor = job.lay(nudged(position_of(x, y)))
+  floor = lay(job, nudged(position_of(x, y)))
   (o, middle) = (room.corners[0], polygon.middle(floor.site.outline))
   usable = left_ends(floor).filter_map(end => {
     offset = (end - floor.site.outline[0]).scale(job.side)
@@ -123,7 +124,7 @@ test "the whole room slides the shortest way that puts a level edge at the chose
   free = sample.job(300.0)
   job = with_start(free, right, up)
   position = each(position_of(x, y), nudged(position_of(x, y)))
-  (before, after) = (free.lay(position), job.lay(position))
+  (before, after) = (lay(free, position), lay(job, position))
   slide = after.site.outline[0] - position
   for i, border in after.site.region().borders() {
     for j, corner in border {
@@ -137,7 +138,7 @@ test "the whole room slides the shortest way that puts a level edge at the chose
   // This floor has the ends within five sides of where the start was, even beyond the walls.
   was = start.spot - slide
   square = Job { room: Room.read("0 0\n10 0\n10 10\n0 10"), side: 1.0, sliver_percent: 20 }
-  ends = left_ends(square.lay(was - vec2(5.0, 5.0)))
+  ends = left_ends(lay(square, was - vec2(5.0, 5.0)))
   expect slide.length() < 5.0 and ends.all(end => (end - was).length() > slide.length() - 1e-9)
 }
 

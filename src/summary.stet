@@ -1,5 +1,5 @@
 // The counts and the search's outcome, in words.
-import ./floor { Job }
+import ./job { Job }
 import ./search { Choice }
 import ./start
 
