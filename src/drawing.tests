@@ -1,4 +1,5 @@
 // These tests read the drawing back, to check what the setter really lays from.
+import ./counts { Counts }
 import ./floor { lay }
 import ./picture
 import ./polygon { Region }
@@ -47,7 +48,7 @@ fn floor_in(svg: Str) -> Region {
 
 test "the drawing has the tiles that were counted" (sample: Sample, x: i16, y: i16) {
   (floor, svg) = drawn(sample, x, y)
-  counts = floor.counts()
+  counts = Counts(floor)
   expect regions(svg, "whole-thick").size == counts.thick.whole
   expect regions(svg, "whole-thin").size == counts.thin.whole
   expect group(svg, "cut-thick").count("<g>") == counts.thick.cut

@@ -2,7 +2,7 @@
 import ./allowance { is_slight, shrunk }
 import ./exact { Place }
 import ./fitting { LaidTile, Sliver, fitted, slivers_among }
-import ./halves { Edge, Kind }
+import ./halves { Edge }
 import ./job { Job, Position }
 import ./pattern
 import ./penrose { Border, Triangle }
@@ -199,30 +199,4 @@ pub fn Floor.slivers(self) -> List<Sliver> {
   }
 
   slivers
-}
-
-pub data TileCount { whole: Int, cut: Int }
-pub data Counts { thick: TileCount, thin: TileCount, slivers: Int }
-
-pub fn Counts.whole(self) -> Int { @thick.whole + @thin.whole }
-pub fn Counts.cut(self) -> Int { @thick.cut + @thin.cut }
-
-pub fn Floor.counts(self) -> Counts {
-  // Each tile is counted once, so the setter orders neither too few nor too many.
-  claim result.thick.whole + result.thick.cut + result.thin.whole + result.thin.cut == @tiles.size
-  claim result.thick.whole + result.thick.cut == @tiles.count(laid => laid.tile.kind() == :thick)
-  claim result.thick.whole + result.thin.whole == @tiles.count(laid => laid.fit is :whole)
-  claim result.thin.cut
-    == @tiles.count(laid => laid.tile.kind() == :thin and laid.fit is not :whole)
-  claim result.cut() == @cut_count() and result.whole() == @tiles.size - @cut_count()
-  claim result.slivers == @sliver_count()
-
-  Counts { thick: @count(:thick), thin: @count(:thin), slivers: @slivers().size }
-}
-
-fn Floor.count(self, kind: Kind) -> TileCount {
-  TileCount {
-    whole: @tiles.count(laid => laid.tile.kind() == kind and laid.fit is :whole),
-    cut: @tiles.count(laid => laid.tile.kind() == kind and laid.fit is :cut(_)),
-  }
 }

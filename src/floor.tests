@@ -1,5 +1,6 @@
 import math { pi }
 import vectors { vec2 }
+import ./counts { Counts }
 import ./fitting { Percent, Piece }
 import ./lattice { Point, golden_ratio }
 import ./measures { twice_the_area }
@@ -60,13 +61,13 @@ test "a sliver is a piece with less than the given share of its tile" (percent: 
     }
   }
 
-  expect floor.counts().slivers == slivers
+  expect Counts(floor).slivers == slivers
 }
 
 test "a share of 0% leaves no sliver in a room that's thinner than rounding" {
   room = Room.read("-1000000000 -1000000000\n1000000000 999999999\n999999999 999999998")
   job = Job { room, side: 1e9, sliver_percent: 0 }
-  expect lay(job, vec2(3.3, 7.1).scale(F64(each(1..10)))).counts().slivers == 0
+  expect Counts(lay(job, vec2(3.3, 7.1).scale(F64(each(1..10))))).slivers == 0
 }
 
 test "a thin partition cuts some tiles in two" {
@@ -77,18 +78,18 @@ test "a thin partition cuts some tiles in two" {
 test "each small piece of a divided tile is a sliver" {
   floor = lay(Job { ..Sample.partitioned.job(200.0), sliver_percent: 100 }, vec2(3.3, 7.1))
   pieces = floor.tiles.sum(laid => if laid.fit is :whole { 0 } else { regions_of(laid).size })
-  expect floor.counts().slivers == pieces and pieces > floor.counts().cut()
+  expect Counts(floor).slivers == pieces and pieces > Counts(floor).cut()
 }
 
 test "a room inside one tile takes one cut tile" {
-  counts = lay(Sample.speck.job(each(500.0, 1e9)), vec2(3.3, 7.1)).counts()
+  counts = Counts(lay(Sample.speck.job(each(500.0, 1e9)), vec2(3.3, 7.1)))
   expect (counts.whole(), counts.cut(), counts.slivers) == (0, 1, 1)
 }
 
 // Five thick tiles meet at the pattern's middle. Their tips are 1.618 from it.
 test "a square around the middle star holds it whole" {
   room = Room.read("0 0\n330 0\n330 330\n0 330")
-  counts = lay(Job { room, side: 100.0, sliver_percent: 20 }, vec2(-1.65, -1.65)).counts()
+  counts = Counts(lay(Job { room, side: 100.0, sliver_percent: 20 }, vec2(-1.65, -1.65)))
   expect counts.thick.whole == 5
 }
 
@@ -360,5 +361,5 @@ test "the smallest room that has a start is laid, even in the largest tiles" (se
   room = Room.read("0 0\n2 0\n2 2\n0 2")
   job = Job { room, side: 1e9, sliver_percent: 20, start: Corner { x: 1, y: 1 } }
   floor = lay(job, search.positions(seed, 1)[0])
-  expect floor.tiles.size >= 3 and floor.counts().slivers == floor.tiles.size
+  expect floor.tiles.size >= 3 and Counts(floor).slivers == floor.tiles.size
 }

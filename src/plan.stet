@@ -1,8 +1,9 @@
 // The laying plan, as an SVG page: a heading, the floor with its walls' lengths, and the counts.
 import markup
 import vectors { vec2 }
+import ./counts { Counts, TileCount }
 import ./drawing { View, fill, ink, obstacle_fill, sliver_fill }
-import ./floor { Counts, Floor, TileCount }
+import ./floor { Floor }
 import ./halves { Kind }
 import ./job { Job }
 import ./polygon { Spot }
@@ -45,7 +46,7 @@ pub fn svg(job: Job, choice: Choice, seed: Int) -> Text {
     <g id="wall-lengths" font-size="14" text-anchor="middle" stroke="white" stroke-width="5" stroke-linejoin="round" paint-order="stroke">
     {lengths.map(label => label.element)}</g>
     <g id="key" transform="translate({margin} {key_top})">
-    {key(job, floor.counts())}{obstacle_row(floor.site.obstacles.size)}
+    {key(job, Counts(floor))}{obstacle_row(floor.site.obstacles.size)}
     </g>
     </svg>
 

@@ -3,7 +3,7 @@ import ./samples { Sample }
 fn plan_of(sample: Sample) -> (Counts, Text) {
   job = sample.job(200.0)
   choice = search.choose(job, search.positions(5, 4))
-  (choice.floor.counts(), svg(job, choice, seed: 5))
+  (Counts(choice.floor), svg(job, choice, seed: 5))
 }
 
 // Returns the words of each text element after the group with this id begins.

@@ -2,6 +2,7 @@
 import parallel
 import random
 import vectors { vec2 }
+import ./counts { Counts }
 import ./floor { Floor, lay }
 import ./job { Job, Position }
 
@@ -29,7 +30,7 @@ pub fn positions(seed: Int, tries: Tries) -> List<Position> {
 pub data Score { slivers: Int, cuts: Int }
 
 fn score(job: Job, position: Position) -> Score {
-  counts = lay(job, position).counts()
+  counts = Counts(lay(job, position))
   Score { slivers: counts.slivers, cuts: counts.cut() }
 }
 

@@ -22,9 +22,9 @@ test "more tries begin with the same positions, and another seed has others" (se
 test "no position lays a better floor than the winner" (sample: Sample, seed: Int) {
   job = sample.job(250.0)
   candidates = positions(seed, 6)
-  best = choose(job, candidates).floor.counts()
+  best = Counts(choose(job, candidates).floor)
   for position in candidates {
-    other = lay(job, position).counts()
+    other = Counts(lay(job, position))
     expect best.slivers <= other.slivers
     if best.slivers == other.slivers { expect best.cut() <= other.cut() }
   }
@@ -33,9 +33,9 @@ test "no position lays a better floor than the winner" (sample: Sample, seed: In
 test "no position is better with the obstacles in place" (stars: [Star; 4], seed: Int) {
   job = with_stars(Sample.rectangle.job(250.0), stars)
   candidates = positions(seed, 6)
-  best = choose(job, candidates).floor.counts()
+  best = Counts(choose(job, candidates).floor)
   for position in candidates {
-    other = lay(job, position).counts()
+    other = Counts(lay(job, position))
     expect (best.slivers, best.cut()) <= (other.slivers, other.cut())
   }
 }
@@ -43,9 +43,9 @@ test "no position is better with the obstacles in place" (stars: [Star; 4], seed
 test "positions are compared once they've slid to the start" (right: Across, up: Up, seed: Int) {
   job = with_start(Sample.island.job(250.0), right, up)
   candidates = positions(seed, 6)
-  best = choose(job, candidates).floor.counts()
+  best = Counts(choose(job, candidates).floor)
   for position in candidates {
-    other = lay(job, lay(job, position).site.outline[0]).counts()
+    other = Counts(lay(job, lay(job, position).site.outline[0]))
     expect (best.slivers, best.cut()) <= (other.slivers, other.cut())
   }
 }

@@ -1,4 +1,5 @@
 // The counts and the search's outcome, in words.
+import ./counts { Counts }
 import ./job { Job }
 import ./search { Choice }
 import ./start
@@ -14,7 +15,7 @@ pub fn search_outcome(choice: Choice, seed: Int) -> Text {
 }
 
 pub fn report(job: Job, choice: Choice, seed: Int) -> Text {
-  counts = choice.floor.counts()
+  counts = Counts(choice.floor)
   var lines: List<Text> = [
     row("", ["whole", "cut", "total"]),
     count_row("Thick", counts.thick.whole, counts.thick.cut),
