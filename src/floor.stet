@@ -9,10 +9,81 @@ import ./penrose { Border, Triangle }
 import ./site { Site }
 import ./tiles { Tile }
 
+part proofs/floor
+
 pub type Floor { pub readonly site: Site, pub readonly tiles: List<LaidTile> }
   claim any level: Int {
     every laid in @tiles { laid.tile.is_in_level(level) }
   }
+
+pub fn lay(job: Job, position: Position) -> Floor {
+  spec level = result.site.level()
+  claim every laid in result.tiles { laid.tile.is_in_level(level) }
+  claim every half in penrose.level(level) {
+    result.tiles.any(laid => laid.tile.has_half(half))
+      or is_passed_over(job, half, level, result.site)
+  }
+
+  claim if job.start is none { identical(result.site.allowance, 0.0) }
+  claim is_slight(result.site.allowance, result.site.outline)
+  claim every laid in result.tiles {
+    laid.has_marked_slivers(job.sliver_percent, result.site.allowance)
+  }
+
+  // No tile is laid under an obstacle, and one that an obstacle cuts isn't laid whole.
+  claim every laid in result.tiles { laid.keeps_off_obstacles(result.site) }
+  claim every laid in result.tiles { not result.site.is_in_covered_patch(laid.tile) }
+  claim result.site.obstacles.size == job.room.obstacles.size
+
+  // The setter isn't told to cut a tile of which nothing is laid.
+  claim every laid in result.tiles {
+    if laid.fit is :cut(pieces) { not pieces.is_empty() }
+  }
+
+  site = job.site(position)
+  tiles = site.tiles_near().filter_map(tile => fitted(tile, site, job.sliver_percent))
+  Floor { site, tiles }
+}
+
+pub fn Floor.slivers(self) -> List<Sliver> {
+  claim result.size == @sliver_count()
+  claim identical(result, @tiles.flat_map(laid => laid.slivers()))
+
+  var slivers = List<Sliver>()
+  for done, laid in @tiles {
+    // The slivers so far are those of the tiles that are done.
+    invariant identical(slivers, @tiles[..done].flat_map(each => each.slivers()))
+
+    :cut(pieces) = laid.fit else continue
+    spec before = slivers
+    for at, piece in pieces {
+      // The slivers so far are the earlier tiles', and then this one's.
+      invariant identical(slivers, before + slivers_among(pieces[..at], laid.tile))
+
+      if piece.is_sliver {
+        slivers.push(Sliver { tile: laid.tile, region: piece.region })
+      }
+    }
+  }
+
+  slivers
+}
+
+// The rest is never run. First come the terms that claims use, and then what holds of every floor.
+
+spec fn Floor.has(self, tile: Tile) -> Bool { @tiles.any(laid => laid.tile == tile) }
+
+// The only reasons not to lay a tile of the pattern: it lies across the wheel's rim, its bounds
+// don't touch the floor, or it has no piece on the floor. Tests check these, since they use
+// floating point.
+spec fn is_passed_over(job: Job, half: Triangle, level: Int, site: Site) -> Bool {
+  pattern.is_left_out(half, level, patch => site.floor_touches(patch)) or any tile: Tile {
+    tile.has_half(half) and fitted(tile, site, job.sliver_percent) is none
+  }
+}
+
+pub spec fn Floor.sliver_count(self) -> Int { @tiles.sum(laid => laid.sliver_count()) }
+pub spec fn Floor.cut_count(self) -> Int { @tiles.count(laid => laid.fit is not :whole) }
 
 // No two tiles overlap, and no corner is partway along another tile's edge. Any spot that's on both
 // is a corner of each, or on an edge that they share from end to end, with the same mark.
@@ -47,46 +118,6 @@ pub proof fn arcs_always_continue(floor: Floor, one: Tile, edge: Edge, other: Ti
   tiles.arcs_continue(one, other, edge)
 }
 
-spec fn Floor.has(self, tile: Tile) -> Bool { @tiles.any(laid => laid.tile == tile) }
-
-// The only reasons not to lay a tile of the pattern: it lies across the wheel's rim, its bounds
-// don't touch the floor, or it has no piece on the floor. Tests check these, since they use
-// floating point.
-spec fn is_passed_over(job: Job, half: Triangle, level: Int, site: Site) -> Bool {
-  pattern.is_left_out(half, level, patch => site.floor_touches(patch)) or any tile: Tile {
-    tile.has_half(half) and fitted(tile, site, job.sliver_percent) is none
-  }
-}
-
-pub fn lay(job: Job, position: Position) -> Floor {
-  spec level = result.site.level()
-  claim every laid in result.tiles { laid.tile.is_in_level(level) }
-  claim every half in penrose.level(level) {
-    result.tiles.any(laid => laid.tile.has_half(half))
-      or is_passed_over(job, half, level, result.site)
-  }
-
-  claim if job.start is none { identical(result.site.allowance, 0.0) }
-  claim is_slight(result.site.allowance, result.site.outline)
-  claim every laid in result.tiles {
-    laid.has_marked_slivers(job.sliver_percent, result.site.allowance)
-  }
-
-  // No tile is laid under an obstacle, and one that an obstacle cuts isn't laid whole.
-  claim every laid in result.tiles { laid.keeps_off_obstacles(result.site) }
-  claim every laid in result.tiles { not result.site.is_in_covered_patch(laid.tile) }
-  claim result.site.obstacles.size == job.room.obstacles.size
-
-  // The setter isn't told to cut a tile of which nothing is laid.
-  claim every laid in result.tiles {
-    if laid.fit is :cut(pieces) { not pieces.is_empty() }
-  }
-
-  site = job.site(position)
-  tiles = site.tiles_near().filter_map(tile => fitted(tile, site, job.sliver_percent))
-  Floor { site, tiles }
-}
-
 // Across each edge of a laid tile is another that matches it, unless the floor ends there.
 pub proof fn leaves_no_gap(job: Job, position: Position, floor: Floor, tile: Tile, border: Border) {
   require lay(job, position) returns _, identical(floor, lay(job, position))
@@ -105,17 +136,6 @@ pub proof fn leaves_no_gap(job: Job, position: Position, floor: Floor, tile: Til
     } else {
       has_or_passes_over(job, position, floor, half)
     }
-  }
-}
-
-// This is one case of a claim on `lay`, which is much quicker to prove apart from the borders.
-proof fn has_or_passes_over(job: Job, position: Position, floor: Floor, half: Triangle) {
-  require lay(job, position) returns _, identical(floor, lay(job, position))
-
-  spec level = floor.site.level()
-  claim if penrose.level(level).has(half) {
-    floor.tiles.any(laid => laid.tile.has_half(half))
-      or is_passed_over(job, half, level, floor.site)
   }
 }
 
@@ -151,52 +171,4 @@ pub proof fn obstacles_leave_other_tiles_alone(
 
   lays_what_fits(job, position, laid)
   lays_what_fits(bare, position, laid)
-}
-
-proof fn lays_what_fits(job: Job, position: Position, laid: LaidTile) {
-  require lay(job, position) returns _
-
-  spec floor = lay(job, position)
-  claim floor.tiles.any(each => identical(each, laid))
-    == (floor.site.tiles_near().has(laid.tile)
-      and fitted(laid.tile, floor.site, job.sliver_percent) is some(found)
-      and identical(found, laid))
-}
-
-proof fn is_near_either_way(tile: Tile, site: Site, bare: Site) {
-  require identical(site.outline, bare.outline), bare.obstacles.is_empty()
-  require not site.is_in_covered_patch(tile)
-  require site.tiles_near() returns _, bare.tiles_near() returns _
-
-  claim site.tiles_near().has(tile) == bare.tiles_near().has(tile)
-
-  prove pattern.refuses(tile, site.level(), patch => site.floor_touches(patch))
-    == pattern.refuses(tile, site.level(), patch => bare.floor_touches(patch))
-}
-
-pub spec fn Floor.sliver_count(self) -> Int { @tiles.sum(laid => laid.sliver_count()) }
-pub spec fn Floor.cut_count(self) -> Int { @tiles.count(laid => laid.fit is not :whole) }
-
-pub fn Floor.slivers(self) -> List<Sliver> {
-  claim result.size == @sliver_count()
-  claim identical(result, @tiles.flat_map(laid => laid.slivers()))
-
-  var slivers = List<Sliver>()
-  for done, laid in @tiles {
-    // The slivers so far are those of the tiles that are done.
-    invariant identical(slivers, @tiles[..done].flat_map(each => each.slivers()))
-
-    :cut(pieces) = laid.fit else continue
-    spec before = slivers
-    for at, piece in pieces {
-      // The slivers so far are the earlier tiles', and then this one's.
-      invariant identical(slivers, before + slivers_among(pieces[..at], laid.tile))
-
-      if piece.is_sliver {
-        slivers.push(Sliver { tile: laid.tile, region: piece.region })
-      }
-    }
-  }
-
-  slivers
 }
