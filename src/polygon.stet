@@ -1,4 +1,8 @@
-// Measuring and cutting polygons. Their corners go counterclockwise, and their sides don't cross.
+// Measuring and cutting polygons, whose sides don't cross.
+//
+// A room, a tile and a piece go counterclockwise, and an obstacle or any other hole goes clockwise.
+// Most of these functions take a polygon either way around. But `area` and `pieces_inside` need it
+// to go counterclockwise, and so does every shape that's called `convex`.
 import vectors { Vec2, vec2 }
 
 pub type Spot = Vec2<F64>
@@ -141,6 +145,13 @@ fn segment_crosses(from: Spot, to: Spot, convex: [Spot]) -> Bool {
 }
 
 // Returns each separate piece of the polygon that's inside a convex shape.
+//
+// There are two cutters. This one goes on to cut each piece by itself. A region with holes needs
+// all of its borders cut together, since a line can join a hole to the outline. That cutter can't
+// stand in for this one:
+// - It lists a divided tile's pieces in another order, which would change the plan.
+// - It takes a piece that rounding has turned inside out for a hole, where this one keeps it.
+// - It's slower, and most cut tiles have no obstacle.
 pub fn pieces_inside(polygon: [Spot], convex: [Spot]) -> List<Polygon> {
   var pieces: List<Polygon> = [copy polygon]
   for i, from in convex {
@@ -150,6 +161,8 @@ pub fn pieces_inside(polygon: [Spot], convex: [Spot]) -> List<Polygon> {
   pieces
 }
 
+// This is `borders_left_of` for a single border. Calling that instead gives the same pieces, but
+// its extra lists cost a whole run up to 6% more instructions.
 fn pieces_left_of(polygon: [Spot], from: Spot, to: Spot) -> List<Polygon> {
   outside =
     polygon.find_where(corner => leftness(corner, from, to) <= 0.0) else return [copy polygon]
@@ -157,7 +170,8 @@ fn pieces_left_of(polygon: [Spot], from: Spot, to: Spot) -> List<Polygon> {
   link_along(runs_left_of(polygon, from, to, start: outside), to - from)
 }
 
-// Returns each separate piece of the region that's inside a convex shape.
+// Returns each separate piece of the region that's inside a convex shape. This is the cutter for
+// holes, and `pieces_inside` says why it leaves other regions to that one.
 pub fn Region.pieces_inside(self, convex: [Spot]) -> List<Region> {
   if @holes.is_empty() {
     return pieces_inside(@outline, convex).map(outline => Region { outline })
