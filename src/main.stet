@@ -7,6 +7,7 @@ import cli
 import io
 import ./fitting { Percent }
 import ./job { Job, Side }
+import ./outcome { Outcome }
 import ./plan
 import ./room { Room }
 import ./search { Tries }
@@ -94,7 +95,8 @@ fn main() -> u8 {
   }
 
   choice = search.choose(job, search.positions(options.seed, options.tries))
-  svg = plan.svg(job, choice, options.seed)
+  outcome = Outcome(job, choice, options.seed)
+  svg = plan.svg(outcome)
   save_plan(svg, options.out?.path()) catch e {
     return match e {
       NotAPlan(_) =>
@@ -103,6 +105,6 @@ fn main() -> u8 {
     }
   }
 
-  io.print_error(summary.report(job, choice, options.seed))
+  io.print_error(summary.report(outcome))
   0
 }

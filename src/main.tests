@@ -149,11 +149,8 @@ test "small tiles fill the bay of a large U-shaped obstacle" with scenarios {
 // This ties the command to the plans that setter.tests measures.
 test "the plan and the report are of the same floor, for the options given" with scenarios {
   job = Job { room: Room.read(hall), side: 304.8, sliver_percent: 35 }
-  choice = search.choose(job, search.positions(9, 6))
-  printed = CommandResult {
-    stdout: plan.svg(job, choice, seed: 9),
-    stderr: summary.report(job, choice, seed: 9) + "\n",
-  }
+  outcome = Outcome(job, search.choose(job, search.positions(9, 6)), seed: 9)
+  printed = CommandResult { stdout: plan.svg(outcome), stderr: summary.report(outcome) + "\n" }
 
   expect printed.stderr.lines()[5..].all(line => printed.stdout.contains(line))
   with_tool(() => {
@@ -454,13 +451,10 @@ test "a chosen start needs no whole tile" with scenarios {
 test "the other options may be given with --start" with scenarios {
   start = room.Corner { x: 700, y: 450 }
   job = Job { room: Room.read(hall), side: 304.8, sliver_percent: 35, start }
-  choice = search.choose(job, search.positions(9, 6))
+  outcome = Outcome(job, search.choose(job, search.positions(9, 6)), seed: 9)
   with_tool(() => {
     expect run_command("hall.txt --start=700,450 -s 304.8 --sliver 35 --seed 9 --tries 6")
-      == CommandResult {
-        stdout: plan.svg(job, choice, seed: 9),
-        stderr: summary.report(job, choice, seed: 9) + "\n",
-      }
+      == CommandResult { stdout: plan.svg(outcome), stderr: summary.report(outcome) + "\n" }
   })
 }
 

@@ -6,10 +6,9 @@ import ./drawing { View, fill, ink, obstacle_fill, sliver_fill }
 import ./floor { Floor }
 import ./halves { Kind }
 import ./job { Job }
+import ./outcome { Outcome }
 import ./polygon { Spot }
 import ./room { Wall }
-import ./search { Choice }
-import ./start
 import ./summary
 
 const page_width = 1000
@@ -25,28 +24,28 @@ data Label { element: Html, box: TextBox }
 // No writing is large enough to go all around a label.
 fn Label.overlaps(self, other: TextBox) -> Bool { polygon.outline_crosses(other, @box) }
 
-pub fn svg(job: Job, choice: Choice, seed: Int) -> Text {
-  floor = choice.floor
+pub fn svg(outcome: Outcome) -> Text {
+  (job, floor) = (outcome.job, outcome.choice.floor)
   corner = vec2(F64(margin), F64(heading_height))
   view = View.fitting(floor, corner, size: F64(page_width - 2 * margin))
   key_top = F64(heading_height + margin) + view.height.ceil()
   key_height = if floor.site.obstacles.is_empty() { 170.0 } else { 212.0 }
   var lengths = wall_lengths(job, floor, view)
   add_obstacle_lengths(job, floor, view, edit lengths)
-  marks = setting_out(job, floor, view, edit lengths)
+  marks = setting_out(outcome, view, edit lengths)
   page: Html = """
     <svg xmlns="http://www.w3.org/2000/svg" viewBox="0 0 {page_width} {key_top + key_height}" font-family="sans-serif" font-size="16" fill="{ink}">
     <title>Penrose floor</title>
     <rect width="100%" height="100%" fill="white"/>
     <text x="{margin}" y="60" font-size="28" font-weight="bold">Penrose floor</text>
     <text x="{margin}" y="88">Tiles of side {job.side} mm.</text>
-    <text x="{margin}" y="112">{summary.search_outcome(choice, seed)}</text>
+    <text x="{margin}" y="112">{summary.search_line(outcome)}</text>
     {view.draw(floor)}
     {marks}
     <g id="wall-lengths" font-size="14" text-anchor="middle" stroke="white" stroke-width="5" stroke-linejoin="round" paint-order="stroke">
     {lengths.map(label => label.element)}</g>
     <g id="key" transform="translate({margin} {key_top})">
-    {key(job, Counts(floor))}{obstacle_row(floor.site.obstacles.size)}
+    {key(job, outcome.counts)}{obstacle_row(floor.site.obstacles.size)}
     </g>
     </svg>
 
@@ -55,11 +54,11 @@ pub fn svg(job: Job, choice: Choice, seed: Int) -> Text {
 }
 
 // Shows where to begin: a point to measure to, and a chalk line through it.
-fn setting_out(job: Job, floor: Floor, view: View, edit lengths: List<Label>) -> Html {
-  first = start.find(job, floor)
-    else return "<g id=\"start\"><text x=\"{margin}\" y=\"136\">{start.no_directions}</text></g>"
+fn setting_out(outcome: Outcome, view: View, edit lengths: List<Label>) -> Html {
+  directions: Html = "<text x=\"{margin}\" y=\"136\">{outcome.directions()}</text>"
+  first = outcome.start else return "<g id=\"start\">{directions}</g>"
 
-  (a, o) = (view.place(first.spot), view.place(floor.site.outline[0]))
+  (a, o) = (view.place(first.spot), view.place(outcome.choice.floor.site.outline[0]))
   y = a.y.to_fixed(2)
 
   // The points may be close together, so each one's letter goes on the side away from the other.
@@ -68,7 +67,7 @@ fn setting_out(job: Job, floor: Floor, view: View, edit lengths: List<Label>) ->
   by_o = place_letter(o, -aside, edit lengths)
   """
     <g id="start">
-    <text x="{margin}" y="136">{first.directions(job)}</text>
+    {directions}
     <text x="{margin}" y="160">The dashed line is parallel to the x axis.</text>
     <path clip-path="url(#room)" d="M0,{y} H{page_width}" stroke="{chalk}" stroke-width="1.5" stroke-dasharray="8 4" opacity="0.6"/>
     {marker("A", a, by_a, view)}{marker("O", o, by_o, view)}</g>

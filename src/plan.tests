@@ -1,9 +1,10 @@
 import ./samples { Sample }
+import ./search
 
 fn plan_of(sample: Sample) -> (Counts, Text) {
   job = sample.job(200.0)
   choice = search.choose(job, search.positions(5, 4))
-  (Counts(choice.floor), svg(job, choice, seed: 5))
+  (Counts(choice.floor), svg(Outcome(job, choice, seed: 5)))
 }
 
 // Returns the words of each text element after the group with this id begins.

@@ -3,6 +3,7 @@
 import vectors { vec2 }
 import ./fitting { Percent }
 import ./job { Job }
+import ./outcome { Outcome }
 import ./picture { Element, brightness, numbers_in }
 import ./plan
 import ./polygon { Polygon, Region, Spot }
@@ -49,7 +50,7 @@ fn sheet_for(job: Job, seed: Int) -> Sheet {
 }
 
 fn sheet_of(job: Job, choice: search.Choice, seed: Int) -> Sheet {
-  elements = picture.elements(plan.svg(job, choice, seed))
+  elements = picture.elements(plan.svg(Outcome(job, choice, seed)))
 
   walls = elements.first_where(element => element.group == "walls" and element.name == "polygon")
   drawn = walls?.points() else panic("the walls are drawn")
@@ -517,7 +518,7 @@ test "the plan and the report both say where to start, or else how to choose" (
   job = sample.job(F64(side))
   choice = search.choose(job, search.positions(seed, 2))
   sheet = sheet_of(job, choice, seed)
-  line = summary.report(job, choice, seed).lines().last() else panic("there's a report")
+  line = summary.report(Outcome(job, choice, seed)).lines().last() else panic("there's a report")
   has_a = sheet.named("text", "start").any(text => text.words == "A")
   expect if has_a { line.starts_with("Start at A, ") } else { line == no_start }
   expect sheet.named("text", "start").any(text => text.words == line)

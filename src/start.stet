@@ -96,9 +96,6 @@ fn rounded(millimeters: F64) -> Int {
   millimeters.round().to_int() else panic("it's within a room")
 }
 
-// What the report and the plan say in place of the directions, if `find` finds nothing.
-pub const no_directions = "This plan has no starting point. Choose one with --start X,Y."
-
 pub fn Start.directions(self, job: Job) -> Text {
   across = "{@right.abs()} mm {if @right < 0 { "left" } else { "right" }}"
   up = "{@up.abs()} mm {if @up < 0 { "down" } else { "up" }}"

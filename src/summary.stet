@@ -1,12 +1,11 @@
-// The counts and the search's outcome, in words.
-import ./counts { Counts }
+// The outcome in words: the report, and the lines that the plan shares with it.
 import ./job { Job }
-import ./search { Choice }
-import ./start
+import ./outcome { Outcome }
 
 pub fn sliver_rule(job: Job) -> Text { "pieces under {job.sliver_percent}% of a tile" }
 
-pub fn search_outcome(choice: Choice, seed: Int) -> Text {
+pub fn search_line(outcome: Outcome) -> Text {
+  Outcome { choice, seed, .. } = outcome
   slivers = choice.scores.map(score => score.slivers).sorted()
   if slivers.size == 1 { return "One position was tried, from seed {seed}." }
 
@@ -14,8 +13,8 @@ pub fn search_outcome(choice: Choice, seed: Int) -> Text {
     + "They left {slivers[0]} to {slivers[slivers.size - 1]} slivers."
 }
 
-pub fn report(job: Job, choice: Choice, seed: Int) -> Text {
-  counts = Counts(choice.floor)
+pub fn report(outcome: Outcome) -> Text {
+  Outcome { job, counts, .. } = outcome
   var lines: List<Text> = [
     row("", ["whole", "cut", "total"]),
     count_row("Thick", counts.thick.whole, counts.thick.cut),
@@ -25,8 +24,8 @@ pub fn report(job: Job, choice: Choice, seed: Int) -> Text {
   ]
 
   if not job.room.obstacles.is_empty() { lines.push("Obstacles: {job.room.obstacles.size}") }
-  lines.push(search_outcome(choice, seed))
-  lines.push(start.find(job, choice.floor)?.directions(job) else start.no_directions)
+  lines.push(search_line(outcome))
+  lines.push(outcome.directions())
 
   lines.join("\n")
 }
