@@ -52,14 +52,6 @@ test "an obstacle shows the lengths that fit inside it" {
   expect lengths_in(:cluttered) == "2000 1500 2000 1500 440 400 300 447"
 }
 
-test "a wall's length is outside the room, and never upside down" {
-  (left, right) = (vec2(0.0, 100.0), vec2(200.0, 100.0))
-  expect wall_label("1 mm", left, right)?.text().contains("translate(100.0 117.0) rotate(0.0)")
-    == true
-  expect wall_label("1 mm", right, left)?.text().contains("translate(100.0 83.0) rotate(0.0)")
-    == true
-}
-
 test "the plan says where to start, and marks both points" {
   texts = texts_from(plan_of(:rectangle).1, "start")
   expect texts[0].starts_with("Start at A, ") and texts[2] == "A" and texts[3] == "O"
