@@ -1,8 +1,8 @@
 // penrose-floor ROOM --side MM
 //
-// Only this module reads or writes anything. It exits with 1 for an outline that isn't a room, with
-// 2 for a wrong option, an outline that can't be read or an --out that isn't a plan, and with 3 if
-// the plan can't be written.
+// Only this module and `saving` read or write anything. It exits with 1 for an outline that isn't a
+// room, with 2 for a wrong option, an outline that can't be read or an --out that isn't a plan, and
+// with 3 if the plan can't be written.
 import cli
 import io
 import ./fitting { Percent }
@@ -10,6 +10,7 @@ import ./job { Job, Side }
 import ./outcome { Outcome }
 import ./plan
 import ./room { Room }
+import ./saving { NotAPlan, save_plan }
 import ./search { Tries }
 import ./start
 import ./summary
@@ -35,38 +36,6 @@ Options is cli.Cli {
   out as "-o --out",
   sliver as "--sliver PERCENT",
   start as "--start X,Y"
-}
-
-// A save never replaces an ordinary file, unless it was just seen to be empty or to be a plan.
-claim before io.save_or_print(out, _) {
-  if out is some(path) {
-    is_no_file = last io.stat(path) returned found and found?.kind != :file
-    is_empty = last io.File.size returned 0
-    is_plan = last io.File.read_exact(_, 0, 4) returned some(first) and first == "<svg".bytes
-    is_no_file or (last io.open(path) returned _ and (is_empty or is_plan))
-  }
-}
-
-// The file may change during a long search, so it's only looked at once the plan is drawn.
-claim before io.stat(_) { plan.svg returned _ }
-claim before io.open(_) { plan.svg returned _ }
-
-// Nothing else writes to a file.
-claim never uses files except [files.read, io.save_or_print]
-
-type NotAPlan {}
-
-fn save_plan(svg: Str, out: Path?) {
-  if out is some(path) and not may_write_to(path) { fail NotAPlan {} }
-  io.save_or_print(out, add => add(svg))
-}
-
-// A device or a named pipe has nothing to lose, and reading one could block.
-fn may_write_to(path: Path) -> Bool {
-  if io.stat(path)?.kind != :file { return true }
-
-  file = io.open(path)
-  file.size() == 0 or (file.read_exact(0, 4) is some(first) and first == "<svg".bytes)
 }
 
 fn main() -> u8 {
@@ -108,3 +77,10 @@ fn main() -> u8 {
   io.print_error(summary.report(outcome))
   0
 }
+
+// Nothing else writes to a file. Stet only takes a claim about the whole program in this file.
+claim never uses files except [files.read, save_plan]
+
+// The file at --out may change during a long search, so it's only looked at once the plan is drawn.
+claim before io.stat(_) { plan.svg returned _ }
+claim before io.open(_) { plan.svg returned _ }
