@@ -5,6 +5,7 @@
 // with 3 if the plan can't be written.
 import cli
 import io
+import system
 import ./fitting { Percent }
 import ./job { Job, Side }
 import ./outcome { Outcome }
@@ -38,19 +39,18 @@ Options is cli.Cli {
   start as "--start X,Y"
 }
 
-fn main() -> u8 {
-  options = cli.read<Options>("penrose-floor") catch e {
-    // A number that's too long for an Int never gets as far as the message of `Tries`.
-    is_out_of_range = e.name == "--tries" and e.reason == :invalid
-    return cli.report(
-      if is_out_of_range {
-        cli.invalid("penrose-floor", "--tries: has to be from 1 to 1,000,000")
-      } else {
-        e
-      }
-    )
+// The range of --tries is worded here and not on its type, since a number that's too long for an
+// Int never gets as far as a type's message.
+fn read_options() -> Options {
+  cli.read<Options>("penrose-floor") catch e {
+    if e.name != "--tries" or e.reason != :invalid { fail e }
+    most = system.unquoted_line(search.max_tries.with_commas())
+    fail cli.invalid("penrose-floor", "--tries: has to be from 1 to {most}")
   }
+}
 
+fn main() -> u8 {
+  options = read_options() catch e { return cli.report(e) }
   entered = io.reader_or_stdin(options.room.path()).read_all() catch e {
     return io.report(2, "penrose-floor: {e}")
   }
