@@ -53,6 +53,11 @@ pub fn elements(svg: Str) -> List<Element> {
   found
 }
 
+// Returns the elements of one kind, such as "circle", whose nearest id is `group`.
+pub fn named(page: [Element], name: Str, group: Str) -> List<Element> {
+  page.filter(element => element.name == name and element.group == group)
+}
+
 fn Element.child(self, tag: Str, order: Int, words: Str) -> Element {
   (name, rest) = tag.cut(' ')
   var child = Element { ..self, name, order, parent: @order, words }

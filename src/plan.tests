@@ -1,3 +1,4 @@
+import ./picture
 import ./samples { Sample }
 import ./search
 
@@ -7,11 +8,8 @@ fn plan_of(sample: Sample) -> (Counts, Text) {
   (Counts(choice.floor), svg(Outcome(job, choice, seed: 5)))
 }
 
-// Returns the words of each text element after the group with this id begins.
-fn texts_from(page: Str, id: Str) -> List<Text> {
-  (_, some(rest)) = page.cut_text("<g id=\"{id}\"") else panic("the group is there")
-  parts = rest.split_text("</text>").list()
-  parts[..parts.size - 1].filter_map(part => part.cut_last('>').1.map(words => copy words))
+fn texts_in(page: Str, group: Str) -> List<Text> {
+  picture.named(picture.elements(page), "text", group).map(text => text.words)
 }
 
 test "the key gives the floor's counts" {
@@ -31,11 +29,11 @@ test "the key gives the floor's counts" {
     "{thick.whole + thick.cut + thin.whole + thin.cut} tiles in all",
   ]
 
-  expect texts_from(page, "key")[..expected.size] == expected[..]
+  expect texts_in(page, "key") == expected
 }
 
 fn lengths_in(sample: Sample) -> Text {
-  texts_from(plan_of(sample).1, "wall-lengths")
+  texts_in(plan_of(sample).1, "wall-lengths")
     .filter_map(words => words.strip_suffix(" mm"))
     .join(" ")
 }
@@ -53,7 +51,7 @@ test "an obstacle shows the lengths that fit inside it" {
 }
 
 test "the plan says where to start, and marks both points" {
-  texts = texts_from(plan_of(:rectangle).1, "start")
+  texts = texts_in(plan_of(:rectangle).1, "start")
   expect texts[0].starts_with("Start at A, ") and texts[2] == "A" and texts[3] == "O"
   expect texts[1] == "The dashed line is parallel to the x axis."
 }

@@ -101,7 +101,7 @@ fn Sheet.is_at_border(self, spot: Spot, region: Region) -> Bool {
 }
 
 fn Sheet.named(self, name: Str, group: Str) -> List<Element> {
-  @elements.filter(element => element.name == name and element.group == group)
+  picture.named(@elements, name, group)
 }
 
 fn Sheet.only(self, name: Str, group: Str) -> Element {
