@@ -5,7 +5,6 @@
 // with 3 if the plan can't be written.
 import cli
 import io
-import system
 import ./fitting { Percent }
 import ./job { Job, Side }
 import ./outcome { Outcome }
@@ -39,13 +38,19 @@ Options is cli.Cli {
   start as "--start X,Y"
 }
 
-// The range of --tries is worded here and not on its type, since a number that's too long for an
-// Int never gets as far as a type's message.
+data TriesAlone { tries: Tries }
+
+TriesAlone is cli.Cli
+
 fn read_options() -> Options {
   cli.read<Options>("penrose-floor") catch e {
-    if e.name != "--tries" or e.reason != :invalid { fail e }
-    most = system.unquoted_line(search.max_tries.with_commas())
-    fail cli.invalid("penrose-floor", "--tries: has to be from 1 to {most}")
+    // A number that's too long for an Int never gets as far as the message of `Tries`. So this
+    // reads one that does, and fails with that message.
+    if e.name == "--tries" and e.reason == :invalid {
+      _ = cli.parse<TriesAlone>("penrose-floor", ["--tries=0"])
+    }
+
+    fail e
   }
 }
 

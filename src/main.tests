@@ -230,6 +230,27 @@ test "a faulty obstacle exits with 1, and no plan is written" with scenarios {
 
 // The options
 
+test "the help gives each option and its default" with scenarios {
+  with_tool(() => {
+    expect run_command("--help").stdout == """
+      usage: penrose-floor [options] ROOM
+      Plans a Penrose floor. ROOM has a line for each corner, in order, with its x and y in
+      millimeters. A line with the word "obstacle" begins the corners of an island, a pillar or a pipe.
+      --out replaces a file only if it's empty or begins with <svg, as every plan does.
+      The directions to A are rounded to whole millimeters and the floor isn't. With --start, they're
+      exact.
+        -s, --side MM     the length of a tile's side (required)
+        -o, --out PATH    where to save the SVG plan, which is otherwise printed
+        --sliver PERCENT  a piece with less than this much of its tile is a sliver (20 by default)
+        --tries N         how many positions of the pattern to compare, up to 1,000,000 (200 by default)
+        --seed N          chooses those positions (1 by default)
+        --start X,Y       where to put A, in whole millimeters in the outline's coordinates
+        -h, --help
+
+      """
+  })
+}
+
 test "the seed and the sliver share are used" with scenarios {
   with_tool(() => {
     report = run_command("hall.txt -s 200 --tries 1 --seed 7 --sliver 0").stderr

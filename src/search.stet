@@ -6,8 +6,7 @@ import ./counts { Counts }
 import ./floor { Floor, lay }
 import ./job { Job, Position }
 
-pub const max_tries = 1_000_000
-pub type Tries = Int where 1 <= it <= max_tries
+pub type Tries = Int where 1 <= it <= 1_000_000, "has to be from 1 to 1,000,000"
 
 // Positions are spread over a square this many tile sides wide. It's wide enough for the walls to
 // meet different stretches of the pattern, and not just the same tiles moved a little.
