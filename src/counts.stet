@@ -20,7 +20,7 @@ pub fn Counts.new(floor: Floor) -> Counts {
   claim result.cut() == floor.cut_count() and result.whole() == floor.tiles.size - floor.cut_count()
   claim result.slivers == floor.sliver_count()
 
-  Counts { thick: count(floor, :thick), thin: count(floor, :thin), slivers: floor.slivers().size }
+  Counts { thick: count(floor, :thick), thin: count(floor, :thin), slivers: count_slivers(floor) }
 }
 
 fn count(floor: Floor, kind: Kind) -> TileCount {
@@ -28,4 +28,16 @@ fn count(floor: Floor, kind: Kind) -> TileCount {
     whole: floor.tiles.count(laid => laid.tile.kind() == kind and laid.fit is :whole),
     cut: floor.tiles.count(laid => laid.tile.kind() == kind and laid.fit is :cut(_)),
   }
+}
+
+// Every position's slivers are counted, so this doesn't copy them out as `Floor.slivers` does.
+fn count_slivers(floor: Floor) -> Int {
+  claim result == floor.sliver_count()
+
+  var slivers = 0
+  for laid in floor.tiles {
+    if laid.fit is :cut(pieces) { slivers += pieces.count(piece => piece.is_sliver) }
+  }
+
+  slivers
 }
