@@ -23,6 +23,9 @@ pub fn fitted(tile: Tile, site: Site, sliver_percent: Percent) -> LaidTile? {
     laid.tile == tile and laid.has_marked_slivers(sliver_percent, site.allowance)
   }
 
+  claim if result is some(laid) { laid.keeps_off_obstacles(site) }
+  claim if result is some(laid) and laid.fit is :cut(pieces) { not pieces.is_empty() }
+
   shape = shrunk(tile, site.allowance)
   fit = match effect_on_tile(site.obstacles, shape) {
     :covered => none

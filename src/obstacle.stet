@@ -23,6 +23,11 @@ pub fn Obstacle.new(take outline: Polygon) -> Obstacle {
 pub type Effect = clear | cut_by(List<Polygon>) | covered
 
 pub fn effect_on_tile(obstacles: [Obstacle], shape: [Spot; 4]) -> Effect {
+  claim (result is :covered) == obstacles.any(obstacle => obstacle.covers_tile(shape))
+  claim if result is :clear {
+    every obstacle in obstacles { not obstacle.cuts_tile(shape) }
+  }
+
   // Most tiles are near no obstacle, which takes just one pass to find.
   first_near = obstacles.find_where(obstacle => obstacle.is_near_tile(shape)) else return :clear
   rest = obstacles[first_near..]
