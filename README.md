@@ -1,19 +1,26 @@
 # Floor That Never Repeats
 
-Plans a Penrose floor of thick and thin rhombuses. Give it a room's outline, any obstacles that
-stand in it, and the tile's side. It tries the pattern in many positions, keeps the one with the
-fewest slivers (ties go to fewer cut tiles), and writes an SVG laying plan.
+This program is for a tile setter who has been asked for a Penrose floor, a five-fold pattern of
+thick and thin rhombuses that never repeats. It tells him how many tiles to order, which to cut and
+where to start.
+
+You give it a room's outline, any obstacles that stand in it, and the length of a tile's side. It
+tries the pattern in many positions, and keeps the one that leaves the fewest slivers, which are
+pieces that are awkwardly small. Ties go to the position with fewer cut tiles. Then it writes a
+laying plan, as an SVG picture.
 
 The plan shows every tile with its two arcs. Cut tiles are paler, with their offcuts outlined beyond
 the wall, slivers are red and ringed, and obstacles are gray. It also has the counts, the lengths of
-the walls and the obstacles' sides, and a point and a chalk line to start from.
+the walls and the obstacles' sides, and a point and a chalk line to start from. That point is called
+A, and it's measured from the room's first corner, O.
 
 ## Running it
-`stet build` makes tmp/main.
+Build the program, and then plan the kitchen in examples/ with tiles whose side is 200 mm:
 
+    stet build
     tmp/main examples/kitchen.txt --side 200 --out tmp/kitchen.svg
 
-That saves the plan, and prints this on standard error:
+That saves the plan, which any browser can show, and prints this report on standard error:
 
             whole     cut   total
     Thick     181      71     252
@@ -23,6 +30,7 @@ That saves the plan, and prints this on standard error:
     Position 144 is the best of 200 from seed 1. They left 10 to 62 slivers.
     Start at A, 2120 mm right and 804 mm up from O, the corner at (0, 0).
 
+### The room
 An outline has a line for each corner, in order around the room, with its x and y in whole
 millimeters. On the plan, x runs right and y runs up. A `#` begins a comment, and `-` reads the
 outline from standard input:
@@ -42,6 +50,7 @@ There may be any number, of any shape. Each has to be strictly inside the room a
 others, so draw one that meets a wall into the room's outline. The pattern carries on behind them,
 and the report gains a line, such as `Obstacles: 1`.
 
+### The starting point
 The program puts the starting point, A, near the room's middle. The directions to it are rounded to
 whole millimeters and the floor isn't, so a floor that's laid from them may be up to half a
 millimeter each way from the one that was counted. `--start` makes them exact. A small floor may
@@ -58,6 +67,7 @@ may be negative. The point has to be strictly on the floor: not outside the room
 or on an obstacle. Each position then slides, without turning, the shortest way that makes a tile's
 edge run right from that point along the chalk line. The best of those floors is kept.
 
+### Options and exit codes
 | Option | Meaning | Default |
 |-|-|-|
 | `-s`, `--side MM` | The tile's side. With grout, measure between the middles of the joints | required |
@@ -72,10 +82,11 @@ begins with `<svg`, as every plan does. Any other is left untouched, and so is o
 read. It's judged as it stands just before the save. New files, devices and named pipes are simply
 written.
 
-It exits with 1 if the outline isn't a room or an obstacle is faulty. It exits with 2 for a wrong
-option, a start that's off the floor, an outline that can't be read or an `--out` that isn't a plan,
-and with 3 if the plan can't be written or the file at `--out` can't be read.
+The program exits with 1 if the outline isn't a room or an obstacle is faulty. It exits with 2 for a
+wrong option, a start that's off the floor, an outline that can't be read or an `--out` that isn't a
+plan, and with 3 if the plan can't be written or the file at `--out` can't be read.
 
+### Speed
 Time and memory grow with the number of tiles: on four cores, 74,000 took 3 seconds, and 1.2 million
 took 45 seconds and 1 GB. Time also grows with the number of corners: a round room of 4,500 tiles
 took 2 seconds with 360 of them, and 20 with 5,760. And it grows with the obstacles: a hall of
@@ -83,80 +94,116 @@ took 2 seconds with 360 of them, and 20 with 5,760. And it grows with the obstac
 to nothing: a border of 96,000 tiles around a 50 m pool took 6 seconds and 160 MB.
 
 ## What's proved
-These hold for every room and position, in any run that finishes.
+In short, the pattern, the counting, the choice of position and the rule for saving are proved. The
+measuring in millimeters and the picture are not. `stet prove` proves the rules below for every room
+and position, in any run that finishes. Where a rule says "found", it takes a measurement on trust,
+and the next section lists those.
 
 **The pattern,** in its exact coordinates, before the tiles are cut or drawn:
 - Every tile is the thick or the thin rhombus, with sides of one length, and belongs to the Penrose
-  pattern. That this length comes out as the side you entered is only tested.
+  pattern.
 - Tiles meet edge to edge. No two different tiles of a floor overlap, and they touch only at a
   corner of both or along a whole edge of both.
-- Wherever two tiles share an edge, arcs of one color end at the same point on it. The curve between
-  an arc's ends is only tested.
+- Wherever two tiles share an edge, arcs of one color end at the same point on it.
 - No tile is missing. Across each edge of a laid tile is another that matches it, unless that place
   was found to be outside the room, under an obstacle, or past the end of the subdivided pattern.
-  That those findings are right, and that the pattern reaches past the walls, is only tested.
 - Two corners are the same place just when they have the same whole-number coordinates.
 
-**The cut floor.** These rules take the measuring on trust. Placing the walls and obstacles on the
-pattern, finding which tiles they cut or cover, and finding the pieces and their areas are only
-tested.
+**The cut floor:**
 - No tile that's found to be under an obstacle is laid, and none that's found to be cut by one is
   laid whole. At the same position, every other tile is laid just as it is without the obstacles.
-  Under a large obstacle, that finding is made for whole patches of tiles at once. That it comes out
-  the same as it would tile by tile is only tested.
-- A piece is a sliver just when its area is under the given share of its tile's.
+- A piece is a sliver just when its area is found to be under the given share of its tile's.
 - The counts of whole and cut, thick and thin are those of the floor's tiles. Every sliver is
-  counted, and is handed to the drawing.
+  counted, and is in the list that the drawing uses.
 - No position that was tried lays a floor with fewer slivers than the chosen one, or with as few
   slivers and fewer cut tiles. Of equal floors, the first one wins.
 
-**The starting point.** If the program picks A, its whole-millimeter distances from O lead to a
-point that passes the exact check for being strictly on the floor, and `--start` reads only such a
-point. That check is only tested, and so are the words of the directions, and that the program finds
-the nearest such point.
-
-**With `--start`,** just two more things are proved:
-- There's always an A, and its distances from O are those of the point that was read.
+**The starting point:**
+- If the program picks A, its whole-millimeter distances from O lead to a point that's found to be
+  strictly on the floor. `--start` accepts only such a point.
+- With `--start`, there's always an A, and its distances from O are those of the point that was
+  read.
 - The corner that's picked to slide onto A is the left end of a tile's edge along the x axis.
+  Without `--start`, nothing slides.
 
-The slide itself is only tested: that it goes the shortest way, that it's made before the positions
-are compared, and that the floor then has that edge at A.
+**The allowance for rounding.** With `--start`, a tile may touch a wall exactly, and rounding could
+make that look like a cut. So each tile is measured as if it were some 100-billionth smaller, and a
+sliver's share is lowered to match. The rules for the cut floor hold with that allowance, and it's
+proved to be small:
+- Without `--start`, it's zero.
+- It's at most a 10-billionth for a room that lies within 500 sides of the pattern's middle, in x
+  and in y. Farther out, that limit grows in proportion, as rounding does.
+- A corner that's within a side of its tile's middle moves by no more than that share of a side, in
+  x or in y, give or take rounding.
 
-With `--start`, tiles are also measured as if they were some 100-billionth smaller, and a sliver's
-share is lowered to match, so that rounding can't cut a tile that only touches a wall. The rules for
-the cut floor are proved with that allowance, and it's proved to be small. It's at most a
-10-billionth for a room that lies within 500 sides of the pattern's middle, in x and in y, and grows
-in proportion for a larger one, as rounding does. It moves no corner of a tile by more than that
-share of a side in x or y, give or take rounding. That a room is put near the pattern's middle, and
-that a tile's corners come out within a side of its own middle, are only tested. Without the option,
-the allowance and the slide are both proved to be zero.
+**Saving:**
+- The save to `--out` is the only way that the program writes a file.
+- It begins only after the plan is drawn, and that place was then seen to hold no ordinary file, an
+  empty one, or one that begins with `<svg`.
 
-**Saving.** The save to `--out` is the only way that the program writes a file. It only begins once
-the plan is drawn and that place was then seen to hold no ordinary file, an empty one, or one that
-begins with `<svg`. That it does save over those, and its exit code when it doesn't, are only
-tested.
+## What's only tested
+`stet test --scripts` runs the tests.
 
-## What's only tested, or checked as it runs
-- That two halves make a rhombus is checked each time that they're joined. So is arithmetic on
-  coordinates, which would stop the program if it overflowed.
-- Everything in floating point is tested: where a corner is in millimeters, which tiles reach the
-  room, and cutting them to the walls and obstacles. So it's tests that show that the room is
-  covered right up to those, and that no piece reaches under an obstacle. They also show that no
-  tile is listed twice.
-- Nothing about the picture is proved. Tests read the finished SVG of several rooms, at generated
-  sides and seeds, and measure it against what was entered: the walls, the obstacles and their
-  lengths, each tile's size and color, the key, each arc's curve, the slivers and their rings, A, O
-  and the chalk line. They check that no mark hides a tile, and that writing stays on the page and
-  off other writing. They use a small SVG reader of their own, which estimates letters' widths, and
-  not a browser.
-- Reading the outline, refusing a faulty obstacle or a start that's off the floor, the options, the
-  printed report, and that a seed gives the same plan again are tested.
+**The proofs take these on trust:**
+- The walls and obstacles are put in the right place on the pattern, and a tile's side comes out as
+  the length that you entered.
+- The pattern reaches past the walls, and no tile is listed twice.
+- The tiles that are found to be outside the room, cut, or under an obstacle really are, and their
+  pieces and areas are right. So it's tests that show that the floor is covered right up to the
+  walls and obstacles, and that no piece reaches under one.
+- Under a large obstacle, whole patches of tiles are found to be covered at once. That comes out the
+  same as it would tile by tile.
+- The check that a point is strictly on the floor is right.
+- A room is put near the pattern's middle, and a tile's corners come out within a side of its own
+  middle. The limits on the allowance depend on both.
+
+**Nothing is proved about these:**
+- The picture matches the floor. Tests read the finished SVG of several rooms, at generated sides
+  and seeds, and measure it against what was entered: the walls, the obstacles and their lengths,
+  each tile's size and color, the key, each arc's curve, the slivers and their rings, A, O and the
+  chalk line. They check that no mark hides a tile, and that writing stays on the page and off other
+  writing. They use a small SVG reader of their own, which estimates letters' widths, and not a
+  browser.
+- The program picks the usable point that's nearest to the room's middle for A, and words the
+  directions to it correctly.
+- With `--start`, the slide goes the shortest way, it's made before the positions are compared, and
+  the floor then has a tile's edge at A.
+- The outline and the options are read correctly, and a faulty one is refused with the right message
+  and exit code.
+- The report is right, and a seed gives the same plan again.
+- A plan does get saved over an empty file or an earlier plan, and a refusal has the right exit
+  code.
+
+**Two things are checked on every run.** The program would stop if two halves that it joins didn't
+make a rhombus, or if arithmetic on coordinates overflowed.
 
 ## The code
-From the bottom up, src/ has `lattice` (exact corners), `halves` (subdivision), `tiles` (rhombuses
-and arcs), `pattern` (covering a region), `room` (the outline and its obstacles), `polygon`
-(cutting), `floor` (one position), `search` (the best one) and `start`. `drawing`, `plan` and
-`summary` present the result.
+These are the modules in src/, roughly from the bottom up.
+
+| Module | What it has |
+|-|-|
+| `lattice`, `halves`, `tiles` | Exact corners, subdivision, and rhombuses with their arcs |
+| `pattern` | The tiles over a region |
+| `polygon` | Measuring and cutting shapes |
+| `room` | The outline and its obstacles as they were entered, and the checks on them |
+| `obstacle` | What an obstacle takes of a tile or a patch |
+| `allowance` | The allowance for rounding |
+| `site` | A room that's been put on the pattern, and the tiles near it |
+| `slide` | The slide for `--start` |
+| `fitting` | One tile, laid whole or cut into pieces |
+| `job` | What the setter asks for, and its site at a position |
+| `floor`, `counts` | All the tiles at one position, and how many there are |
+| `search` | The best position |
+| `start` | The point A |
+| `outcome` | All that a run works out, which both the plan and the report show |
+| `drawing`, `labels`, `plan` | The floor's picture, the writing around it, and the page |
+| `summary` | The report |
+| `saving`, `main` | The rule for `--out`, and the command |
 
 `exact` (the plane without rounding) and `penrose` (the whole pattern) are a model that only claims
-use, and src/proofs/ has the lemmas. src/setter.tests measures the plan.
+use, and src/proofs/ has the lemmas.
+
+A module's tests are beside it. src/floor.tests also covers the modules that a floor is laid with,
+and src/setter.tests measures the finished plan. The tests share rooms and positions in
+samples.tests, helpers in measures.tests, and the SVG reader in picture.tests. The scripts in test/
+run the built program, on real files and large rooms.
